@@ -1,0 +1,18 @@
+// Short ways for tests to write teams.
+import ./player { Player, Position, Rating }
+import ./seating { Seat, Team, TeamCount }
+
+// Reads a sketch such as "Ko oo", which has a word for each team. A "k" is a keeper and an "o" is
+// an outfield player, and a capital means that they're locked.
+pub fn sketch(text: Str) -> List<Seat> {
+  var seats = List<Seat>()
+  for team, word in text.split(' ').list() {
+    for letter in word.bytes {
+      position: Position = if letter is 'k' | 'K' { :keeper } else { :midfielder }
+      player = Player { id: seats.size, name: "P{seats.size}", position, is_present: true }
+      seats.push(Seat { player, team, is_locked: letter is 'K' | 'O' })
+    }
+  }
+
+  seats
+}

@@ -1,0 +1,42 @@
+// A person on the roster, and what the organizer privately thinks of their game.
+import json { Json }
+
+pub const max_rating = 10
+
+pub type Rating = Int where 1 <= it <= max_rating
+
+// `line` is what a team's players in that position are called together.
+pub table Position | label: Str   | short: Str | line: Str {
+  keeper           | "Goalkeeper" | "GK"       | "Goal"
+  defender         | "Defender"   | "DEF"      | "Back line"
+  midfielder       | "Midfielder" | "MID"      | "Midfield"
+  forward          | "Forward"    | "FWD"      | "Front line"
+}
+
+pub table Skill | label: Str {
+  attack        | "Attack"
+  defense       | "Defense"
+  stamina       | "Stamina"
+}
+
+pub data Player {
+  key id: Int,
+  name: Text,
+  position: Position = :midfielder,
+  attack: Rating = 5,
+  defense: Rating = 5,
+  stamina: Rating = 5,
+  is_present: Bool = false,
+}
+
+pub Player is Json
+
+pub fn Player.is_keeper(self) -> Bool { @position == :keeper }
+
+pub fn Player.rating(self, skill: Skill) -> Rating {
+  match skill {
+    :attack => @attack
+    :defense => @defense
+    :stamina => @stamina
+  }
+}
