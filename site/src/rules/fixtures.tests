@@ -1,6 +1,7 @@
 // Short ways for tests to write teams.
 import ./player { Player, Position, Rating }
 import ./seating { Seat, Team, TeamCount }
+import ./split { Split }
 
 // Reads a sketch such as "Ko oo", which has a word for each team. A "k" is a keeper and an "o" is
 // an outfield player, and a capital means that they're locked.
@@ -15,4 +16,8 @@ pub fn sketch(text: Str) -> List<Seat> {
   }
 
   seats
+}
+
+pub fn split_of(seats: [Seat], team_count: TeamCount = 2) -> Split {
+  Split.from_draft(seats, team_count, _ => 0)
 }

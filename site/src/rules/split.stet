@@ -1,0 +1,55 @@
+// Teams that keep the rules. Only this file can make or change them.
+import json { Json }
+import ./forcing { has_same_locks, is_alternative }
+import ./mending
+import ./player { Player }
+import ./seating { Seat, TeamCount }
+
+pub type Split { pub readonly seats: List<Seat>, pub readonly team_count: TeamCount }
+  claim seating.keeps_rules(@seats, @team_count)
+
+pub Split is Json
+
+// The draft, with people moved only if it breaks a rule.
+pub fn Split.from_draft(
+  draft: [Seat],
+  team_count: TeamCount,
+  cost: pure fn([Seat]) -> Int,
+) -> Split {
+  require seating.is_everyone_placed(draft, team_count)
+  claim result.team_count == team_count and mending.has_same_players(result.seats, draft)
+  claim if seating.keeps_rules(draft, team_count) { result.seats == draft }
+  claim every other: List<Seat> {
+    if is_alternative(other, draft, team_count) { has_same_locks(result.seats, draft) }
+  }
+
+  Split { seats: mending.mended(draft, team_count, cost), team_count }
+}
+
+pub fn Split.players(self) -> List<Player> { @seats.map(seat => seat.player) }
+
+pub fn Split.members(self, team: Int) -> List<Seat> { @seats.filter(seat => seat.team == team) }
+
+pub fn Split.find(self, id: Int) -> Size? { @seats.find_where(seat => seat.player.id == id) }
+
+// A keeper swaps only with a keeper, so that no swap can change how many a team has.
+pub fn Split.can_swap(self, first: Size, second: Size) -> Bool {
+  first < @seats.size
+    and second < @seats.size
+    and not @seats[first].is_locked
+    and not @seats[second].is_locked
+    and @seats[first].team != @seats[second].team
+    and @seats[first].player.is_keeper() == @seats[second].player.is_keeper()
+}
+
+pub fn Split.swap(edit self, first: Size, second: Size) {
+  require @can_swap(first, second)
+  spec before = old @seats
+  claim @team_count == old @team_count and has_same_locks(@seats, before)
+  claim @seats
+    == before
+      .with_item_at(first, Seat { ..before[first], team: before[second].team })
+      .with_item_at(second, Seat { ..before[second], team: before[first].team })
+
+  (@seats[first].team, @seats[second].team) = (@seats[second].team, @seats[first].team)
+}
