@@ -21,3 +21,13 @@ pub fn sketch(text: Str) -> List<Seat> {
 pub fn split_of(seats: [Seat], team_count: TeamCount = 2) -> Split {
   Split.from_draft(seats, team_count, _ => 0)
 }
+
+pub fn rated(
+  id: Int,
+  position: Position,
+  attack: Rating,
+  defense: Rating,
+  stamina: Rating,
+) -> Player {
+  Player { id, name: "P{id}", position, attack, defense, stamina, is_present: true }
+}
