@@ -1,6 +1,9 @@
 // Short ways for tests to write teams.
+import time
+import ./history { Game, Member, Side }
 import ./player { Player, Position, Rating }
 import ./seating { Seat, Team, TeamCount }
+import ./shirt { Shirt }
 import ./split { Split }
 
 // Reads a sketch such as "Ko oo", which has a word for each team. A "k" is a keeper and an "o" is
@@ -30,4 +33,16 @@ pub fn rated(
   stamina: Rating,
 ) -> Player {
   Player { id, name: "P{id}", position, attack, defense, stamina, is_present: true }
+}
+
+// A past game whose sides had the players with these ids.
+pub fn game_of(sides: [List<Int>]) -> Game {
+  Game {
+    id: 0,
+    day: time.date(Moment.epoch()),
+    sides: List.filled_by(sides.size, team => Side {
+      shirt: Shirt.all[team],
+      members: sides[team].map(id => Member { id, name: "P{id}" }),
+    }),
+  }
 }
