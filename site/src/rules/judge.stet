@@ -1,0 +1,76 @@
+// Says which of two ways to split the same players is the better. The rules hold whatever it says.
+import ./history { Game, Pair }
+import ./player { Player, Position, Skill }
+import ./seating { Seat, TeamCount }
+import ./strength { ExtraPlayer, Strength, spread }
+
+// Each gap is squared before it's weighted, so several small gaps are better than one large one.
+const skill_weight = 12
+const overall_weight = 8
+const line_weight = 1
+const head_count_weight = 400
+
+// Without a limit, one very long streak would be worth a lopsided game to break.
+const longest_weighed_streak = 7
+
+pub type Judge { team_count: TeamCount, extra: ExtraPlayer, pairs: List<Pair> }
+
+// A judge is only for seats that have these players, in this order.
+pub fn Judge.new(
+  players: [Player],
+  team_count: TeamCount,
+  extra: ExtraPlayer,
+  games: [Game],
+) -> Judge {
+  Judge { team_count, extra, pairs: history.pairs(players, games) }
+}
+
+pub fn Judge.strengths(self, seats: [Seat]) -> List<Strength> {
+  strength.measure(seats, @team_count, @extra)
+}
+
+pub fn Judge.gap_percent(self, seats: [Seat]) -> Int { strength.gap_percent(@strengths(seats)) }
+
+// Lower is better.
+pub fn Judge.cost(self, seats: [Seat]) -> Int { @imbalance(seats) + @staleness(seats) }
+
+pub fn Judge.imbalance(self, seats: [Seat]) -> Int {
+  teams = @strengths(seats)
+  var cost = overall_weight * squared(spread(teams, team => team.overall()))
+  for skill in Skill.all {
+    cost += skill_weight * squared(spread(teams, team => team.skill(skill)))
+  }
+
+  for position in Position.all {
+    cost += line_weight * squared(spread(teams, team => team.line(position)))
+
+    // A difference of one can't always be helped.
+    surplus = max(0, spread(teams, team => team.head_count(position)) - 1)
+    cost += head_count_weight * squared(surplus)
+  }
+
+  cost
+}
+
+fn Judge.staleness(self, seats: [Seat]) -> Int {
+  var cost = 0
+  for pair in @pairs {
+    if are_teammates(seats, pair) { cost += streak_cost(pair.streak) }
+  }
+
+  cost
+}
+
+fn streak_cost(streak: Int) -> Int { squared(min(streak, longest_weighed_streak)) }
+
+pub fn Judge.regular_pairs(self) -> Size { @pairs.count(pair => pair.is_regular()) }
+
+pub fn Judge.regular_pairs_parted(self, seats: [Seat]) -> Size {
+  @pairs.count(pair => pair.is_regular() and not are_teammates(seats, pair))
+}
+
+fn are_teammates(seats: [Seat], pair: Pair) -> Bool {
+  seats[pair.first].team == seats[pair.second].team
+}
+
+fn squared(n: Int) -> Int { n * n }
