@@ -1,0 +1,70 @@
+import ./fixtures { game_of, rated, sketch, split_of }
+import ./history { Game }
+import ./player { Player, Position, Rating }
+import ./sample
+import ./seating { TeamCount }
+import ./strength
+
+fn offers_for(
+  players: [Player],
+  team_count: TeamCount,
+  games: [Game] = [],
+  seed: Int = 1,
+) -> List<Split> {
+  var rng = random.new(seed)
+  base = split_of(players.map(player => Seat { player, team: 0 }), team_count: team_count)
+  more_offers(base, [], Judge(players, team_count, :plays, games), edit rng)
+}
+
+test "twenty-odd players get three close and different splits" {
+  count = each(20, 21, 23, 26)
+  players = sample.players()[..count]
+  judge = Judge(players, 2, :plays, [])
+  offers = offers_for(players, 2)
+  expect offers.size == 3
+  for at, offer in offers {
+    expect judge.gap_percent(offer.seats) <= 4
+    expect offers[..at].all(other => 4 * difference.players_moved(offer, other) >= count)
+    teams = judge.strengths(offer.seats)
+    expect Position.all.all(
+      position => strength.spread(teams, team => team.head_count(position)) <= 1
+    )
+  }
+}
+
+test "the smaller side gets the better players" {
+  players = [0, 1, 2].map(id => rated(id, :forward, 4, 4, 4))
+    + [3, 4].map(id => rated(id, :forward, 6, 6, 6))
+  best = offers_for(players, 2)[0]
+  expect best.members(best.seats[3].team).map(seat => seat.player.id) == [3, 4]
+}
+
+test "there are fewer offers when there are fewer ways to split" {
+  for (text, ways) in [
+    ("", 1), ("o o", 1), ("oo oo", 3), ("ko ko", 2), ("OOo OOo", 2), ("OO OO", 1),
+  ] {
+    var rng = random.new(1)
+    base = split_of(sketch(text))
+    expect more_offers(base, [], Judge(base.players(), 2, :plays, []), edit rng).size == ways
+  }
+}
+
+// The longest that any two players stay teammates, over a season of taking the first offer.
+fn longest_streak(remembers: Bool) -> Int {
+  players = sample.players()[..22]
+  var games = List<Game>(), longest = 0
+  for week in 0..12 {
+    best = offers_for(players, 2, games: if remembers { games } else { [] }, seed: week)[0]
+    games.insert(0, game_of([0, 1].map(team => best.members(team).map(seat => seat.player.id))))
+    longest = max(longest, history.pairs(players, games).map(pair => pair.streak).max() else 0)
+    expect Judge(players, 2, :plays, []).gap_percent(best.seats) <= 4
+  }
+
+  longest
+}
+
+test "over a season, memory keeps anyone from being stuck with the same teammate" {
+  // Among 22 players, some two have to be together for four games running.
+  expect longest_streak(true) <= 6
+  expect longest_streak(false) >= 9
+}
