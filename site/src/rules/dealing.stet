@@ -28,7 +28,7 @@ pub fn more_offers(base: Split, kept: [Split], judge: Judge, edit rng: Rng) -> L
 
   var found = List<Split>()
   while kept.size + found.size < offer_count {
-    found.push(deal(base, kept + found, judge, edit rng) else break)
+    found.push(deal(base, kept + copy found, judge, edit rng) else break)
   }
 
   found.sorted_by(offer => judge.cost(offer.seats))

@@ -23,7 +23,7 @@ fn most_staying(shared: [[Int; max_teams]], matched: List<Int>) -> Int {
   var most = 0
   for other in 0..shared.size {
     if not matched.has(other) {
-      most = max(most, team[other] + most_staying(shared, matched + [other]))
+      most = max(most, team[other] + most_staying(shared, copy matched + [other]))
     }
   }
 

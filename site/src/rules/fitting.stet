@@ -1,0 +1,74 @@
+// Changes teams that have already been dealt, and disturbs them as little as it can.
+import ./judge { Judge }
+import ./player { Player }
+import ./seating { Seat, Team }
+import ./split { Split }
+
+// Brings the teams up to date with who's here now. A latecomer goes wherever fewest others have to
+// move, and after that wherever the judge likes best.
+pub fn refitted(teams: Split, present: [Player], judge: Judge) -> Split {
+  claim result.players() == present and result.team_count == teams.team_count
+
+  var best = with_newcomers_on(0, teams, present, judge)
+  for team in 1..teams.team_count {
+    other = with_newcomers_on(team, teams, present, judge)
+    if upheaval(other, teams, judge) < upheaval(best, teams, judge) { best = other }
+  }
+
+  best
+}
+
+fn with_newcomers_on(team: Team, teams: Split, present: [Player], judge: Judge) -> Split {
+  claim result.players() == present and result.team_count == teams.team_count
+
+  draft = present.map(player => if teams.find(player.id) is some(at) {
+    Seat { ..teams.seats[at], player }
+  } else {
+    Seat { player, team }
+  })
+
+  Split.from_draft(draft, teams.team_count, seats => judge.cost(seats))
+}
+
+fn upheaval(after: Split, before: Split, judge: Judge) -> (Size, Int) {
+  movers = after.seats.count(
+    seat => before.find(seat.player.id) is some(at) and before.seats[at].team != seat.team
+  )
+  (movers, judge.cost(after.seats))
+}
+
+// Locks a player on a team, and moves someone else if that's needed. Returns none if there's no
+// room for them without undoing a lock.
+pub fn locked_on(teams: Split, at: Size, team: Team, judge: Judge) -> Split? {
+  require at < teams.seats.size, team < teams.team_count
+  claim if result is some(after) {
+    after.players() == teams.players()
+      and after.team_count == teams.team_count
+      and after.seats[at].team == team
+      and after.seats[at].is_locked
+      and every other, seat in teams.seats {
+        other == at or not seat.is_locked or after.seats[other] == seat
+      }
+  }
+
+  var draft = copy teams.seats
+  draft[at] = Seat { player: draft[at].player, team, is_locked: true }
+  after = Split.from_draft(draft, teams.team_count, seats => judge.cost(seats))
+  for other, seat in draft {
+    if seat.is_locked and after.seats[other] != seat { return none }
+  }
+
+  after
+}
+
+// The locks may have been all that kept two keepers together, so this can move people too.
+pub fn unlocked(teams: Split, ids: [Int], judge: Judge) -> Split {
+  claim result.players() == teams.players() and result.team_count == teams.team_count
+
+  draft = teams.seats.map(seat => Seat {
+    ..seat,
+    is_locked: seat.is_locked and not ids.has(seat.player.id),
+  })
+
+  Split.from_draft(draft, teams.team_count, seats => judge.cost(seats))
+}

@@ -1,0 +1,75 @@
+// Suggests a swap or two that would even out the teams, as after a latecomer has joined one.
+import ./dealing
+import ./judge { Judge }
+import ./split { Split }
+
+// Nobody wants to change shirts unless the gap closes by at least this many percent.
+const least_gain = 3
+
+// A second swap is looked for after each of this many of the best first ones.
+const first_swaps_followed = 10
+
+// The ids of two players who would change places.
+pub type Swap = (Int, Int)
+
+pub data Plan { swaps: List<Swap>, gap_percent: Int, cost: Int }
+
+// The best single swap, and then the best two. Each is left out unless it gains on the one before.
+pub fn plans(teams: Split, judge: Judge) -> List<Plan> {
+  as_it_is = plan_for([], teams, judge)
+  singles = extended(as_it_is, teams, judge).sorted_by(plan => plan.cost)
+  doubles = singles[..min(singles.size, first_swaps_followed)].flat_map(
+    plan => extended(plan, teams, judge)
+  )
+
+  var found = List<Plan>()
+  for choices in [singles, doubles] {
+    to_beat = found.last() else as_it_is
+    if choices.filter(plan => plan.gains_on(to_beat)).min_by(plan => plan.cost) is some(best) {
+      found.push(best)
+    }
+  }
+
+  found
+}
+
+// A swap that's no longer possible is skipped, since the teams may have changed in another tab.
+pub fn swapped(take teams: Split, swaps: [Swap]) -> Split {
+  claim dealing.is_redeal(result, old teams)
+
+  for (one, other) in swaps {
+    if teams.find(one) is some(first)
+        and teams.find(other) is some(second)
+        and teams.can_swap(first, second) {
+      teams.swap(first, second)
+    }
+  }
+
+  teams
+}
+
+fn Plan.gains_on(self, other: Plan) -> Bool {
+  @cost < other.cost and @gap_percent <= other.gap_percent - least_gain
+}
+
+// Every way to add to a plan a swap of two players that it doesn't yet move.
+fn extended(plan: Plan, start: Split, judge: Judge) -> List<Plan> {
+  var teams = swapped(start, plan.swaps), found = List<Plan>()
+  for first in 0..teams.seats.size {
+    for second in first + 1..teams.seats.size {
+      swap = (teams.seats[first].player.id, teams.seats[second].player.id)
+      if not teams.can_swap(first, second) or plan.moves(swap.0) or plan.moves(swap.1) { continue }
+      teams.swap(first, second)
+      found.push(plan_for(plan.swaps + [swap], teams, judge))
+      teams.swap(first, second)
+    }
+  }
+
+  found
+}
+
+fn Plan.moves(self, id: Int) -> Bool { @swaps.any(swap => swap.0 == id or swap.1 == id) }
+
+fn plan_for(take swaps: List<Swap>, after: Split, judge: Judge) -> Plan {
+  Plan { swaps, gap_percent: judge.gap_percent(after.seats), cost: judge.cost(after.seats) }
+}
