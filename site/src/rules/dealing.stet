@@ -9,8 +9,8 @@ import ./split { Split }
 
 pub const offer_count = 3
 
-const tries = 10
-const swaps_per_try = 1500
+const tries = 16
+const swaps_per_player = 60
 
 // When there are few ways to split, most scatters are too like an earlier offer, and are thrown
 // away.
@@ -25,6 +25,7 @@ pub spec fn is_redeal(after: Split, before: Split) -> Bool {
 // different one can be found. Returns the new ones, with the best first.
 pub fn more_offers(base: Split, kept: [Split], judge: Judge, edit rng: Rng) -> List<Split> {
   claim every offer in result { is_redeal(offer, base) }
+  claim kept.size + result.size > 0
 
   var found = List<Split>()
   while kept.size + found.size < offer_count {
@@ -35,10 +36,12 @@ pub fn more_offers(base: Split, kept: [Split], judge: Judge, edit rng: Rng) -> L
 }
 
 fn deal(base: Split, earlier: [Split], judge: Judge, edit rng: Rng) -> Split? {
-  claim if result is some(dealt) { is_redeal(dealt, base) }
+  claim if result is some(dealt) { is_redeal(dealt, base) } else { not earlier.is_empty() }
 
   var found = List<Split>()
-  for _ in 0..max_scatters {
+  for scatter in 0..max_scatters {
+    invariant scatter == 0 or not earlier.is_empty() or not found.is_empty()
+
     var teams = scattered(base, edit rng)
     if not is_new(teams, earlier) { continue }
     improve(edit teams, earlier, judge, edit rng)
@@ -94,10 +97,8 @@ fn neediest_team(
 fn improve(edit teams: Split, earlier: [Split], judge: Judge, edit rng: Rng) {
   claim is_redeal(teams, old teams)
 
-  if teams.seats.is_empty() { return }
-
   var lowest = judge.cost(teams.seats)
-  for _ in 0..swaps_per_try {
+  for _ in 0..swaps_per_player * teams.seats.size {
     (first, second) = (rng.below(teams.seats.size), rng.below(teams.seats.size))
     if not teams.can_swap(first, second) { continue }
     teams.swap(first, second)

@@ -50,11 +50,16 @@ test "there are fewer offers when there are fewer ways to split" {
 }
 
 // The longest that any two players stay teammates, over a season of taking the first offer.
-fn longest_streak(remembers: Bool) -> Int {
+fn longest_streak(season: Int, remembers: Bool) -> Int {
   players = sample.players()[..22]
   var games = List<Game>(), longest = 0
   for week in 0..12 {
-    best = offers_for(players, 2, games: if remembers { games } else { [] }, seed: week)[0]
+    best = offers_for(
+      players,
+      2,
+      games: if remembers { games } else { [] },
+      seed: 100 * season + week,
+    )[0]
     games.insert(0, game_of([0, 1].map(team => best.members(team).map(seat => seat.player.id))))
     longest = max(longest, history.pairs(players, games).map(pair => pair.streak).max() else 0)
     expect Judge(players, 2, :plays, []).gap_percent(best.seats) <= 4
@@ -64,7 +69,10 @@ fn longest_streak(remembers: Bool) -> Int {
 }
 
 test "over a season, memory keeps anyone from being stuck with the same teammate" {
+  set_time_limit(120s)
+  season = each(0..8)
+
   // Among 22 players, some two have to be together for four games running.
-  expect longest_streak(true) <= 6
-  expect longest_streak(false) >= 9
+  expect longest_streak(season, true) <= 6
+  expect longest_streak(season, false) > 6
 }

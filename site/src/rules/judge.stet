@@ -5,13 +5,14 @@ import ./seating { Seat, TeamCount }
 import ./strength { ExtraPlayer, Strength, spread }
 
 // Each gap is squared before it's weighted, so several small gaps are better than one large one.
-const skill_weight = 12
+const skill_weight = 25
 const overall_weight = 8
 const line_weight = 1
 const head_count_weight = 400
 
-// Without a limit, one very long streak would be worth a lopsided game to break.
-const longest_weighed_streak = 7
+// Each percent of a gap beyond this costs extra, so that variety isn't bought with a lopsided game.
+const tolerable_percent = 4
+const excess_percent_weight = 250
 
 pub type Judge { team_count: TeamCount, extra: ExtraPlayer, pairs: List<Pair> }
 
@@ -37,6 +38,7 @@ pub fn Judge.cost(self, seats: [Seat]) -> Int { @imbalance(seats) + @staleness(s
 pub fn Judge.imbalance(self, seats: [Seat]) -> Int {
   teams = @strengths(seats)
   var cost = overall_weight * squared(spread(teams, team => team.overall()))
+  cost += excess_percent_weight * max(0, strength.gap_percent(teams) - tolerable_percent)
   for skill in Skill.all {
     cost += skill_weight * squared(spread(teams, team => team.skill(skill)))
   }
@@ -61,7 +63,15 @@ fn Judge.staleness(self, seats: [Seat]) -> Int {
   cost
 }
 
-fn streak_cost(streak: Int) -> Int { squared(min(streak, longest_weighed_streak)) }
+// Some repeats can't be avoided, so it's the long streaks that cost the most.
+table streak_cost(streak: Int) -> Int {
+  1    => 1
+  2    => 4
+  3    => 14
+  4    => 60
+  5    => 200
+  else => 400
+}
 
 pub fn Judge.regular_pairs(self) -> Size { @pairs.count(pair => pair.is_regular()) }
 

@@ -8,6 +8,7 @@ pub type NameProblem = blank | taken
 // An id is never used twice, so a new player can't inherit the history of one who has left.
 pub type Roster { pub readonly players: List<Player> = [], next_id: Int = 0 }
   claim every player in @players { player.id < @next_id }
+  // allow(slow-guard): a club has dozens of players, and not thousands.
   claim every later, player in @players {
     every earlier in 0..later { @players[earlier].id != player.id }
   }

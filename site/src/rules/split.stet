@@ -3,7 +3,7 @@ import json { Json }
 import ./forcing { has_same_locks, is_alternative }
 import ./mending
 import ./player { Player }
-import ./seating { Seat, TeamCount }
+import ./seating { Seat, Team, TeamCount }
 
 pub type Split { pub readonly seats: List<Seat>, pub readonly team_count: TeamCount }
   claim seating.keeps_rules(@seats, @team_count)
@@ -31,6 +31,11 @@ pub fn Split.players(self) -> List<Player> { @seats.map(seat => seat.player) }
 pub fn Split.members(self, team: Int) -> List<Seat> { @seats.filter(seat => seat.team == team) }
 
 pub fn Split.find(self, id: Int) -> Size? { @seats.find_where(seat => seat.player.id == id) }
+
+// The id and the team of each locked player.
+pub fn Split.locks(self) -> List<(Int, Team)> {
+  @seats.filter(seat => seat.is_locked).map(seat => (seat.player.id, seat.team))
+}
 
 // A keeper swaps only with a keeper, so that no swap can change how many a team has.
 pub fn Split.can_swap(self, first: Size, second: Size) -> Bool {

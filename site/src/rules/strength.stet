@@ -77,7 +77,7 @@ pub fn spread(teams: [Strength], figure: fn(Strength) -> Int) -> Int {
 pub fn gap_percent(teams: [Strength]) -> Int {
   var widest = 0
   for skill in Skill.all {
-    best = teams.map(team => team.skill(skill)).max() else 0
+    best = teams.max_by(team => team.skill(skill))?.skill(skill) else 0
     if best > 0 {
       widest = max(widest, (100 * spread(teams, team => team.skill(skill))).ceil_div(best))
     }

@@ -1,0 +1,39 @@
+// What lasts from week to week: the players, the past games, and how the club likes to play.
+import json { Json }
+import time
+import ./history { Game, Member, Side }
+import ./judge { Judge }
+import ./roster { Roster }
+import ./seating { Team, TeamCount, max_teams }
+import ./shirt { Shirt }
+import ./split { Split }
+import ./strength { ExtraPlayer }
+
+pub data Club {
+  roster: Roster = Roster(),
+  games: List<Game> = [],  // The newest is first.
+  team_count: TeamCount = 2,
+  shirts: [Shirt; max_teams] = [:red, :blue, :yellow, :white],
+  extra_player: ExtraPlayer = :plays,
+  is_sample: Bool = false,
+}
+
+pub Club is Json
+
+// A judge for splits of the players who are here.
+pub fn Club.judge(self) -> Judge { Judge(@roster.present(), @team_count, @extra_player, @games) }
+
+// If another team has that shirt, the two trade.
+pub fn Club.set_shirt(edit self, team: Team, shirt: Shirt) {
+  if @shirts.find(shirt) is some(other) { @shirts[other] = @shirts[team] }
+  @shirts[team] = shirt
+}
+
+pub fn Club.remember(edit self, teams: Split, day: time.Date) {
+  sides = List.filled_by(teams.team_count, team => Side {
+    shirt: @shirts[team],
+    members: teams.members(team).map(seat => Member { id: seat.player.id, name: seat.player.name }),
+  })
+
+  @games.insert(0, Game { id: 1 + (@games.first()?.id else 0), day, sides })
+}

@@ -1,0 +1,175 @@
+// The club and today's teams, which is everything that the page saves. Every change goes through
+// here, so the teams can never be out of step with who's present.
+import json { Json }
+import random { Rng }
+import time
+import ./club { Club }
+import ./dealing
+import ./fitting
+import ./seating { Seat, Team }
+import ./split { Split }
+import ./swapping { Swap }
+
+// A game that nobody finished is over after this long, or next week's ticks would rewrite it.
+pub const longest_game = 12h
+
+pub data Kickoff { at: Moment, day: time.Date }
+pub data NoRoom {}
+
+// There are no offers until the first deal, and after the kickoff there's only the one being
+// played.
+pub type Matchday {
+  pub readonly club: Club = Club {},
+  pub readonly offers: List<Split> = [],
+  pub readonly chosen: Size = 0,
+  pub readonly kickoff: Kickoff? = none,
+}
+  claim every offer in @offers { is_for(offer, @club) }
+  claim if @offers.is_empty() { @kickoff is none } else { @chosen < @offers.size }
+
+pub Matchday is Json
+
+fn is_for(teams: Split, club: Club) -> Bool {
+  teams.players() == club.roster.present() and teams.team_count == club.team_count
+}
+
+// Everyone who's here is on exactly one team, and nobody else is on any.
+pub proof fn everyone_plays_once(day: Matchday, offer: Size, at: Size) {
+  require offer < day.offers.size, at < day.club.roster.players.size
+
+  spec player = day.club.roster.players[at]
+  claim day.offers[offer].seats.count(seat => seat.player.id == player.id) == Int(player.is_present)
+  claim every seat in day.offers[offer].seats { seat.team < day.club.team_count }
+}
+
+pub fn Matchday.new(take club: Club) -> Matchday { Matchday { club } }
+
+pub fn Matchday.teams(self) -> read Split? { @offers.get(@chosen) }
+
+pub fn Matchday.is_playing(self) -> Bool { @kickoff is not none }
+
+pub fn Matchday.can_deal(self) -> Bool { not @is_playing() and has_enough_players(@club) }
+
+fn has_enough_players(club: Club) -> Bool { club.roster.present().size >= club.team_count }
+
+// Replaces the offers with new ones, which have the same locks.
+pub fn Matchday.deal(edit self, edit rng: Rng) {
+  claim identical(@club, old @club)
+  claim if old @can_deal() { not @offers.is_empty() }
+  claim if (old self).teams() is some(before) {
+    every offer in @offers { not old @can_deal() or dealing.is_redeal(offer, before) }
+  }
+
+  if @can_deal() {
+    self = dealt(copy @club, @teams() else first_split(@club, []), edit rng)
+  }
+}
+
+fn dealt(take club: Club, base: Split, edit rng: Rng) -> Matchday {
+  proved require is_for(base, club)
+
+  Matchday { offers: dealing.more_offers(base, [], club.judge(), edit rng), club }
+}
+
+// Any split of the players who are here, which keeps what it can of the `earlier` seats' locks.
+fn first_split(club: Club, earlier: [Seat]) -> Split {
+  claim is_for(result, club)
+
+  locks = earlier.filter(seat => seat.is_locked and seat.team < club.team_count)
+  var draft = List<Seat>()
+  for at, player in club.roster.present() {
+    lock = locks.first_where(seat => seat.player.id == player.id)
+    draft.push(Seat {
+      player,
+      team: lock?.team else at % club.team_count,
+      is_locked: lock is not none,
+    })
+  }
+
+  Split.from_draft(draft, club.team_count, _ => 0)
+}
+
+// Takes any change to the club, such as a tick or a new rating, and brings the teams into line.
+pub fn Matchday.set_club(edit self, take club: Club, edit rng: Rng) {
+  claim identical(@club, old club)
+
+  self = match @teams() {
+    some(teams) if has_enough_players(club) => if club.team_count == teams.team_count {
+      @around(fitting.refitted(teams, club.roster.present(), club.judge()), club, edit rng)
+    } else {
+      dealt(club, first_split(club, teams.seats), edit rng)
+    }
+    else => Matchday { club }
+  }
+}
+
+// The day with these as its chosen teams. The other offers stay if they're still alternatives to
+// them, and are otherwise dealt again.
+fn Matchday.around(self, take teams: Split, take club: Club, edit rng: Rng) -> Matchday {
+  proved require is_for(teams, club)
+  claim identical(result.club, old club)
+    and result.teams() == old teams
+    and result.kickoff == @kickoff
+
+  var offers: List<Split> = [copy teams]
+  if not @is_playing() {
+    for at, other in @offers {
+      if at != @chosen
+          and is_for(other, club)
+          and other.locks() == teams.locks()
+          and dealing.is_new(other, offers) {
+        offers.push(other)
+      }
+    }
+
+    offers.append(dealing.more_offers(teams, offers, club.judge(), edit rng))
+  }
+
+  chosen = min(@chosen, offers.size - 1)
+  offers.insert(chosen, offers.remove(0))
+  Matchday { club, offers, chosen, kickoff: @kickoff }
+}
+
+pub fn Matchday.choose(edit self, offer: Size) {
+  if offer < @offers.size { @chosen = offer }
+}
+
+pub fn Matchday.lock(edit self, id: Int, team: Team, edit rng: Rng) {
+  teams = @teams() else return
+  at = teams.find(id) else return
+  if team >= teams.team_count { return }
+  after = fitting.locked_on(teams, at, team, @club.judge()) else fail NoRoom {}
+  self = @around(after, copy @club, edit rng)
+}
+
+pub fn Matchday.unlock(edit self, ids: [Int], edit rng: Rng) {
+  after = fitting.unlocked(@teams() else return, ids, @club.judge())
+  self = @around(after, copy @club, edit rng)
+}
+
+pub fn Matchday.swap(edit self, swaps: [Swap], edit rng: Rng) {
+  self = @around(swapping.swapped(copy (@teams() else return), swaps), copy @club, edit rng)
+}
+
+pub fn Matchday.kick_off(edit self, kickoff: Kickoff) {
+  self = Matchday { club: @club, offers: [@teams() else return], kickoff }
+}
+
+// Calls the game off, and offers other splits beside the one that was being played.
+pub fn Matchday.reopen(edit self, edit rng: Rng) {
+  @kickoff = none
+  self = @around(copy (@teams() else return), copy @club, edit rng)
+}
+
+// Files the game in the history, and clears the ticks for next week.
+pub fn Matchday.finish(edit self) {
+  kickoff = @kickoff else return
+  var club = copy @club
+  club.remember(@offers[@chosen], kickoff.day)
+  club.roster.set_present(club.roster.players.map(player => player.id), false)
+  self = Matchday { club }
+}
+
+pub fn Matchday.is_overdue(self, now: Moment) -> Bool {
+  @kickoff is some(kickoff) and now - kickoff.at >= longest_game
+}

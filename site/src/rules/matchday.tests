@@ -1,0 +1,105 @@
+import ./difference
+import ./player { Player, Position }
+import ./sample
+import ./seating { TeamCount }
+
+const noon = Kickoff { at: Moment.epoch() + 12h, day: time.date(Moment.epoch()) }
+
+// The first twelve of the sample's players, of whom the first `present` are here.
+fn dealt_day(present: Size, edit rng: Rng) -> Matchday {
+  var club = Club {}
+  for at, player in sample.players()[..12] {
+    club.roster.add(Player { ..player, is_present: at < present })
+  }
+
+  var day = Matchday(club)
+  day.deal(edit rng)
+  day
+}
+
+fn Matchday.change_club(edit self, edit rng: Rng, change: fn(edit Club)) {
+  var club = copy @club
+  change(edit club)
+  @set_club(club, edit rng)
+}
+
+test "locking a player changes nothing else about the chosen teams" {
+  var rng = random.new(1), day = dealt_day(12, edit rng)
+  day.choose(2)
+  before = day.offers[2].seats.map(seat => seat.team)
+  day.lock(4, before[4], edit rng)
+  expect day.chosen == 2 and day.offers[2].seats.map(seat => seat.team) == before
+}
+
+test "a lock outlasts a change in the number of teams, unless its team has gone" {
+  var rng = random.new(1), day = dealt_day(12, edit rng)
+  day.lock(0, 1, edit rng)
+  day.change_club(edit rng, club => club.team_count = 3)
+  day.lock(1, 2, edit rng)
+  day.change_club(edit rng, club => club.team_count = 2)
+  expect day.offers.map(offer => offer.locks()) == [[(0, 1)], [(0, 1)], [(0, 1)]]
+}
+
+test "a finished game is remembered once, with its latecomers" {
+  var rng = random.new(1), day = dealt_day(11, edit rng)
+  day.kick_off(noon)
+  day.change_club(edit rng, club => club.roster.set_present([11], true))
+  expect not day.is_overdue(noon.at + 11h) and day.is_overdue(noon.at + 12h)
+  day.finish()
+  day.finish()
+  expect day.club.games.map(game => game.sides.map(side => side.members.size)) == [[6, 6]]
+  expect day.club.roster.present() == [] and day.teams() is none
+}
+
+type Id = Int where 0 <= it < 12
+
+type Step =
+  | tick(Id, Bool)
+  | reposition(Id, Position)
+  | remove(Id)
+  | teams(TeamCount)
+  | deal
+  | choose(Team)
+  | lock(Id, Team)
+  | unlock(Id)
+  | swap(Id, Id)
+  | kick_off
+  | reopen
+  | finish
+
+fn Matchday.take_step(edit self, step: Step, edit rng: Rng) {
+  match step {
+    :tick(id, is_present) =>
+      @change_club(edit rng, club => club.roster.set_present([id], is_present))
+    :reposition(id, position) => @change_club(edit rng, club => {
+      club.roster.update(Player { id, name: "P{id}", position }) catch _ {
+        panic("the name is free")
+      }
+    })
+    :remove(id) => @change_club(edit rng, club => club.roster.remove(id))
+    :teams(count) => @change_club(edit rng, club => club.team_count = count)
+    :deal => @deal(edit rng)
+    :choose(offer) => @choose(offer)
+    :lock(id, team) => @lock(id, team, edit rng) catch NoRoom(_) {}
+    :unlock(id) => @unlock([id], edit rng)
+    :swap(one, other) => @swap([(one, other)], edit rng)
+    :kick_off => @kick_off(noon)
+    :reopen => @reopen(edit rng)
+    :finish => @finish()
+  }
+}
+
+test "after any steps, the offers differ, share their locks, and can be saved" (steps: [Step; 6]) {
+  set_time_limit(120s)
+  var rng = random.new(1), day = dealt_day(7, edit rng)
+  for step in steps {
+    day.take_step(step, edit rng)
+    expect day.offers.size <= if day.is_playing() { 1 } else { 3 }
+    for at, offer in day.offers {
+      expect offer.locks() == day.offers[0].locks()
+      expect day.offers[..at].all(other => difference.is_noticeable(offer, other))
+    }
+  }
+
+  expect json.try_decode<Matchday>(json.encode(day)) == day
+}
