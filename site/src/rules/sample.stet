@@ -1,5 +1,13 @@
 // A made-up club, for someone who wants to try the page before typing in their own.
+import random { Rng }
+import time
+import ./club { Club }
 import ./player { Player, Position, Rating }
+import ./seating { Seat }
+import ./split { Split }
+
+const weeks_played = 5
+const away_today: [Str] = ["Gus", "Marco", "Vik", "Xavi", "Zoe"]
 
 const roster: [(Str, Position, Rating, Rating, Rating)] = [
   ("Aisha", :midfielder, 8, 6, 9),
@@ -35,4 +43,29 @@ pub fn players() -> List<Player> {
     (name, position, attack, defense, stamina) = roster[id]
     Player { id, name, position, attack, defense, stamina }
   })
+}
+
+pub fn club_on(today: time.Date) -> Club {
+  var club = Club { is_sample: true }, rng = random.new(7)
+  for player in players() {
+    club.roster.add(Player { ..player, is_present: not away_today.has(player.name) }) catch _ {
+      panic("the sample's names all differ")
+    }
+  }
+
+  for weeks_ago in reverse 1..=weeks_played {
+    club.remember(random_teams(edit rng), today.plus_days(-7 * weeks_ago) else today)
+  }
+
+  club
+}
+
+fn random_teams(edit rng: Rng) -> Split {
+  turnout = rng.between(20, 23)
+  present = rng.sample(players(), turnout)
+  Split.from_draft(
+    List.filled_by(present.size, at => Seat { player: present[at], team: at % 2 }),
+    2,
+    _ => 0,
+  )
 }

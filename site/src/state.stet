@@ -1,0 +1,43 @@
+// The page's state, which is saved in the browser and is the same in every tab. Views read it, and
+// change it only through the functions here.
+import locale
+import random { Rng }
+import storage
+import time
+import ./rules/club { Club }
+import ./rules/matchday { Matchday }
+import ./rules/sample
+
+live saved = storage.slot("matchday", Matchday(Club {}))
+
+pub live day = @saved.value
+pub live club = @day.club
+pub live is_unreadable = @saved.is_unreadable
+
+fn change<E>(make_change: pure fn(edit Matchday, edit Rng) fails E) fails E {
+  seed = Random.below(1 << 48)
+  @saved.change(it => {
+    var rng = random.new(seed)
+    make_change(edit it, edit rng)
+  })
+}
+
+fn change_club<E>(make_change: pure fn(edit Club) fails E) fails E {
+  change((edit it, edit rng) => {
+    var changed = copy it.club
+    make_change(edit changed)
+    it.set_club(changed, edit rng)
+  })
+}
+
+fn today() -> time.Date { locale.local_date(Clock.now()) else time.date(Clock.now()) }
+
+fn replace_all(with_day: Matchday) { change((edit it, _) => it = copy with_day) }
+
+pub fn load_sample() { replace_all(Matchday(sample.club_on(today()))) }
+
+pub fn start_afresh() { replace_all(Matchday(Club {})) }
+
+pub fn set_present(ids: [Int], is_present: Bool) {
+  change_club(it => it.roster.set_present(ids, is_present))
+}

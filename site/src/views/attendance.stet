@@ -1,0 +1,48 @@
+// The list that the organizer ticks. Players crowd round it, so it shows no ratings.
+import locale
+import ../rules/player { Player }
+import ../state
+
+pub view Attendance() {
+  live players = by_name(state.club.roster.players)
+  live present = state.club.roster.present()
+  live keepers = @present.count(player => player.is_keeper())
+
+  <section class="panel attendance" aria-label="Who's here">
+    <header>
+      <h2>"Who's here?"</h2>
+      <p class="turnout muted" role="status">
+        <strong>{@present.size}</strong>
+        " of {@players.size} · {@keepers.with_noun("keeper", "keepers")}"
+      </p>
+    </header>
+    <div class="ticks">
+      for player in @players { <Tick player={player}/> }
+    </div>
+    <footer class="row">
+      if state.day.teams() is none {
+        ids = @players.map(player => player.id)
+        <button class="ghost small" on.click={state.set_present(ids, true)}>"Tick all"</button>
+        <button class="ghost small" on.click={state.set_present(ids, false)}>"Clear"</button>
+      }
+    </footer>
+  </section>
+}
+
+view Tick(player: Player) {
+  <label class="tick">
+    <input
+      type="checkbox"
+      aria-label={player.name}
+      checked={player.is_present}
+      on.change={state.set_present([player.id], checked)}
+    />
+    <span class="name">{player.name}</span>
+    if player.is_keeper() { <span class="keeper">{player.position.short}</span> }
+  </label>
+}
+
+fn by_name(take players: List<Player>) -> List<Player> {
+  locale.sort_by(edit players, player => player.name)
+  players
+}

@@ -1,0 +1,10 @@
+.jersey { width: var(--jersey-size, 1.5em); height: auto; flex: none }
+
+path {
+  fill: var(--shirt);
+  stroke: var(--jersey-edge, light-dark(#0005, #fff6));
+  stroke-width: 1.5;
+  stroke-linejoin: round;
+}
+
+text { fill: var(--on-shirt); font-size: 12px; font-weight: 800; text-anchor: middle }

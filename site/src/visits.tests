@@ -1,0 +1,41 @@
+// Ways for page tests to open the page on a known club.
+import json
+import test_tabs { BrowserTab, open_blank_tab, open_tab }
+import ./rules/club { Club }
+import ./rules/matchday { Matchday }
+import ./rules/player { Player }
+
+// Six are here and Gil isn't. The ratings are few enough to add up by hand.
+pub fn small_club() -> Club {
+  players = [
+    Player { id: 0, name: "Fay", position: :keeper, attack: 1, defense: 8, stamina: 4 },
+    Player { id: 1, name: "Ed", position: :keeper, attack: 2, defense: 6, stamina: 5 },
+    Player { id: 2, name: "Di", position: :defender, attack: 3, defense: 9, stamina: 6 },
+    Player { id: 3, name: "Cy", position: :defender, attack: 4, defense: 7, stamina: 8 },
+    Player { id: 4, name: "Bo", position: :forward, attack: 9, defense: 2, stamina: 7 },
+    Player { id: 5, name: "Ann", position: :forward, attack: 10, defense: 3, stamina: 9 },
+    Player { id: 6, name: "Gil", position: :midfielder, attack: 6, defense: 5, stamina: 10 },
+  ]
+
+  var club = Club {}
+  for player in players {
+    club.roster.add(Player { ..player, is_present: player.name != "Gil" }) catch _ {
+      panic("the names differ")
+    }
+  }
+
+  club
+}
+
+pub fn open_club(club: Club, path: Str = "/") -> BrowserTab {
+  tab = open_blank_tab()
+  tab.store(:local, "matchday", json.encode(Matchday(club)))
+  tab.visit(path)
+  tab
+}
+
+pub fn open_sample() -> BrowserTab {
+  tab = open_tab("/")
+  tab.click("Try it with a sample club")
+  tab
+}
