@@ -5,11 +5,16 @@
 :root {
   --radius: 0.6rem;
   --font-size: 15px;
+  --page-width: 86rem;
+  --gutter: clamp(0.75rem, 2vw, 1.5rem);
   --chalk: #ffffff59;
 }
 
 body { background: color-mix(in oklab, var(--primary) 4%, var(--background)) }
+h1, h2, h3, p { margin: 0 }
 h1, h2, h3 { font-weight: 750; letter-spacing: -0.015em }
+
+.shell > header { padding-inline: max(var(--gutter), 50% - var(--page-width) / 2 + var(--gutter)) }
 
 .screen {
   display: grid;
@@ -17,9 +22,9 @@ h1, h2, h3 { font-weight: 750; letter-spacing: -0.015em }
   align-content: start;
   gap: 1rem;
   width: 100%;
-  max-width: 86rem;
+  max-width: var(--page-width);
   margin-inline: auto;
-  padding: 1rem clamp(0.75rem, 2vw, 1.5rem) 3rem;
+  padding: 1rem var(--gutter) 3rem;
 }
 
 .sample-note { font-size: 0.875rem; color: var(--muted-foreground); text-align: center }

@@ -7,11 +7,14 @@ import time
 import ./rules/club { Club }
 import ./rules/matchday { Matchday }
 import ./rules/sample
+import ./rules/seating { Team, TeamCount }
+import ./rules/shirt { Shirt }
 
 live saved = storage.slot("matchday", Matchday(Club {}))
 
 pub live day = @saved.value
 pub live club = @day.club
+pub live judge = @club.judge()
 pub live is_unreadable = @saved.is_unreadable
 
 fn change<E>(make_change: pure fn(edit Matchday, edit Rng) fails E) fails E {
@@ -41,3 +44,11 @@ pub fn start_afresh() { replace_all(Matchday(Club {})) }
 pub fn set_present(ids: [Int], is_present: Bool) {
   change_club(it => it.roster.set_present(ids, is_present))
 }
+
+pub fn set_team_count(count: TeamCount) { change_club(it => it.team_count = count) }
+
+pub fn set_shirt(team: Team, shirt: Shirt) { change_club(it => it.set_shirt(team, shirt)) }
+
+pub fn deal() { change((edit it, edit rng) => it.deal(edit rng)) }
+
+pub fn choose(offer: Size) { @saved.change(it => it.choose(offer)) }

@@ -1,6 +1,6 @@
 // Ways for page tests to open the page on a known club.
 import json
-import test_tabs { BrowserTab, open_blank_tab, open_tab }
+import test_tabs { BrowserTab, css, open_blank_tab, open_tab }
 import ./rules/club { Club }
 import ./rules/matchday { Matchday }
 import ./rules/player { Player }
@@ -38,4 +38,9 @@ pub fn open_sample() -> BrowserTab {
   tab = open_tab("/")
   tab.click("Try it with a sample club")
   tab
+}
+
+// The names on a team's pitch, in alphabetical order.
+pub fn names_on(tab: BrowserTab, shirt: Str) -> List<Text> {
+  tab.texts(css(".pitch.shirt-{shirt} .name")).sorted()
 }

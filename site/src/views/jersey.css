@@ -7,4 +7,4 @@ path {
   stroke-linejoin: round;
 }
 
-text { fill: var(--on-shirt); font-size: 12px; font-weight: 800; text-anchor: middle }
+text { fill: var(--on-shirt); font-size: 11px; font-weight: 800; text-anchor: middle }

@@ -1,6 +1,13 @@
 // Match day: who's here on one side, and the teams on the other.
+import icons { Icon }
+import widgets/tabs
+import ../rules/seating { max_teams }
+import ../rules/split { Split }
 import ../state
 import ./attendance { Attendance }
+import ./jersey { Jersey }
+import ./offers { Offers }
+import ./pitches { Pitches }
 import ./welcome { Welcome }
 
 pub view MatchScreen() {
@@ -8,8 +15,63 @@ pub view MatchScreen() {
     <Welcome/>
   } else {
     <div class="match-day">
-      <h1 class="sr-only">"Match day"</h1>
       <Attendance/>
+      <section class="teams" aria-label="Teams" tabindex="-1">
+        match state.day.teams() {
+          some(teams) => <Choosing teams={teams}/>
+          none => <Gathering/>
+        }
+      </section>
     </div>
   }
+}
+
+view Gathering() {
+  live present = state.club.roster.present().size
+
+  <header class="title-bar"><h1>"Match day"</h1><TeamCountPicker/></header>
+  <div class="turf waiting">
+    <div class="row">
+      for shirt in state.club.shirts[..state.club.team_count] {
+        <span class="shirt-{shirt.name}"><Jersey/></span>
+      }
+    </div>
+    <p class="line-up">
+      if state.day.can_deal() {
+        {sizes_text(@present, state.club.team_count)}
+      } else {
+        "Tick at least {state.club.team_count} players"
+      }
+    </p>
+    <button class="deal" disabled={not state.day.can_deal()} on.click={state.deal()}>
+      <Icon name={icons.shuffle}/>"Deal teams"
+    </button>
+  </div>
+}
+
+// The sizes that the teams will have, as in "11 v 10".
+fn sizes_text(players: Int, team_count: Int) -> Text {
+  List.filled_by(team_count, team => "{(players - team).ceil_div(team_count)}").join(" v ")
+}
+
+view Choosing(teams: Split) {
+  <header class="title-bar">
+    <h1>"Choose a split"</h1>
+    <div class="row">
+      <TeamCountPicker/>
+      <button on.click={state.deal()}><Icon name={icons.shuffle}/>"Deal again"</button>
+    </div>
+  </header>
+  <Offers/>
+  <tabs.Panel id="offers" class="teams"><Pitches teams={teams}/></tabs.Panel>
+}
+
+view TeamCountPicker() {
+  <div class="segmented" role="group" aria-label="Number of teams">
+    for count in 2..=max_teams {
+      <button aria-pressed={count == state.club.team_count} on.click={state.set_team_count(count)}>
+        "{count} teams"
+      </button>
+    }
+  </div>
 }

@@ -1,0 +1,63 @@
+import test_tabs { css }
+import ../visits { names_on, open_club, open_sample, small_club }
+
+with test_tabs
+
+test "the sizes are shown before the deal, which needs a player for each team" {
+  tab = open_club(small_club())
+  tab.click("4 teams")
+  expect tab.texts(css(".line-up")) == ["2 v 2 v 1 v 1"]
+  for name in ["Ann", "Bo", "Cy"] { tab.click(name) }
+  expect tab.is_visible("Tick at least 4 players") and tab.is_disabled("Deal teams")
+}
+
+test "a deal draws everyone who's here once, in their own line" {
+  tab = open_club(small_club())
+  tab.click("Deal teams")
+  expect (names_on(tab, "red") + names_on(tab, "blue")).sorted()
+    == ["Ann", "Bo", "Cy", "Di", "Ed", "Fay"]
+  expect tab.texts(css(".head-count")) == ["3 players", "3 players"]
+  expect tab.texts(css(".line.forward .name")).sorted() == ["Ann", "Bo"]
+  expect tab.count(css(".no-keeper")) == 0
+  tab.click("3 teams")
+  expect tab.texts(css(".head-count")) == ["2 players", "2 players", "2 players"]
+  expect tab.count(css(".no-keeper")) == 1
+}
+
+// Fay, Cy and Bo have 14 to the others' 15 in attack, 17 to 18 in defense and 19 to 20 in stamina.
+// The next best is Fay, Cy and Ann, with 15 to 14, 18 to 17 and 21 to 18.
+test "the best split comes first, and each card gives its own gap" {
+  tab = open_club(small_club())
+  tab.click("Deal teams")
+  expect [names_on(tab, "red"), names_on(tab, "blue")].sorted()
+    == [["Ann", "Di", "Ed"], ["Bo", "Cy", "Fay"]]
+  expect tab.texts(css(".offer .verdict"))[..2] == ["Slight edge 7% gap", "Uneven 15% gap"]
+}
+
+test "a card says how many players differ from the split that's shown" {
+  tab = open_sample()
+  tab.click("Deal teams")
+  before = names_on(tab, "red")
+  said = tab.texts(css(".distance"))[2]
+  tab.click(css(".letter", text: "Split C"))
+  after = names_on(tab, "red")
+  changed = before.count(name => not after.has(name)) + after.count(name => not before.has(name))
+  differing = min(changed, 21 - changed)
+  expect differing >= 6 and said == "{differing} players differ from A"
+}
+
+test "two players have only one split, and the page says so" {
+  tab = open_club(small_club())
+  for name in ["Ann", "Bo", "Cy", "Di"] { tab.click(name) }
+  tab.click("Deal teams")
+  expect tab.count(css(".offer")) == 1 and tab.screen().contains("No other split turned up")
+}
+
+test "taking another team's shirts trades with them" {
+  tab = open_sample()
+  tab.click("Deal teams")
+  (reds, blues) = (names_on(tab, "red"), names_on(tab, "blue"))
+  tab.click("Change Red shirts")
+  tab.click(test_tabs.role(:menuitemradio, "Blue"))
+  expect (names_on(tab, "blue"), names_on(tab, "red")) == (reds, blues)
+}

@@ -1,0 +1,63 @@
+// The splits to choose from, each as a card that says how even and how fresh it is.
+import widgets/tabs
+import ../rules/dealing { offer_count }
+import ../rules/difference
+import ../state
+
+const letters: [Str] = ["A", "B", "C"]
+
+pub view Offers() {
+  live count = state.day.offers.size
+
+  <tabs.Tabs
+    id="offers"
+    class="offers"
+    aria-label="Splits"
+    items={List.filled_by(@count, at => at)}
+    selected={state.day.chosen}
+    on.select={state.choose(value)}
+  >
+    view label(at) { <Offer at={at}/> }
+  </tabs.Tabs>
+  if @count < offer_count {
+    <p class="muted">
+      "No other split turned up that's noticeably different. That takes more players, or fewer locks."
+    </p>
+  }
+}
+
+view Offer(at: Size) {
+  offer = state.day.offers.get(at) else return
+  chosen = state.day.teams() else return
+  regulars = state.judge.regular_pairs()
+
+  <span class="offer">
+    <span class="letter">"Split {letters[at]}"</span>
+    <Verdict gap={state.judge.gap_percent(offer.seats)}/>
+    if regulars > 0 {
+      <small class="parted">
+        "Parts {state.judge.regular_pairs_parted(offer.seats)} of {regulars.with_noun("regular pair", "regular pairs")}"
+      </small>
+    }
+    <small class="distance">
+      if at == state.day.chosen {
+        "Shown below"
+      } else {
+        "{difference.players_moved(offer, chosen).with_noun("player differs", "players differ")} from {letters[state.day.chosen]}"
+      }
+    </small>
+  </span>
+}
+
+pub view Verdict(gap: Int) {
+  <span class="verdict" class.uneven={gap > 10}>
+    <strong>{verdict(gap)}</strong>" "<span>"{gap}% gap"</span>
+  </span>
+}
+
+table verdict(gap_percent: Int) -> Str {
+  0..=2  => "Dead even"
+  3..=5  => "Close"
+  6..=10 => "Slight edge"
+  else   => "Uneven"
+}
