@@ -9,6 +9,7 @@ import ./rules/matchday { Matchday }
 import ./rules/sample
 import ./rules/seating { Team, TeamCount }
 import ./rules/shirt { Shirt }
+import ./rules/strength { ExtraPlayer }
 
 live saved = storage.slot("matchday", Matchday(Club {}))
 
@@ -48,6 +49,8 @@ pub fn set_present(ids: [Int], is_present: Bool) {
 pub fn set_team_count(count: TeamCount) { change_club(it => it.team_count = count) }
 
 pub fn set_shirt(team: Team, shirt: Shirt) { change_club(it => it.set_shirt(team, shirt)) }
+
+pub fn set_extra_player(extra: ExtraPlayer) { change_club(it => it.extra_player = extra) }
 
 pub fn deal() { change((edit it, edit rng) => it.deal(edit rng)) }
 

@@ -2,8 +2,10 @@
 import json
 import test_tabs { BrowserTab, css, open_blank_tab, open_tab }
 import ./rules/club { Club }
+import ./rules/fixtures { split_of }
 import ./rules/matchday { Matchday }
 import ./rules/player { Player }
+import ./rules/seating { Seat }
 
 // Six are here and Gil isn't. The ratings are few enough to add up by hand.
 pub fn small_club() -> Club {
@@ -28,8 +30,24 @@ pub fn small_club() -> Club {
 }
 
 pub fn open_club(club: Club, path: Str = "/") -> BrowserTab {
+  open_saved(json.encode(Matchday(club)), path)
+}
+
+// Opens the small club with just these players here, and this split on offer.
+pub fn open_teams(red: [Str] = [], blue: [Str] = []) -> BrowserTab {
+  var club = small_club()
+  for player in copy club.roster.players {
+    club.roster.set_present([player.id], red.has(player.name) or blue.has(player.name))
+  }
+
+  teams =
+    split_of(club.roster.present().map(player => Seat { player, team: Int(blue.has(player.name)) }))
+  open_saved("\{\"club\": {json.encode(club)}, \"offers\": [{json.encode(teams)}]}", "/")
+}
+
+fn open_saved(saved: Str, path: Str) -> BrowserTab {
   tab = open_blank_tab()
-  tab.store(:local, "matchday", json.encode(Matchday(club)))
+  tab.store(:local, "matchday", saved)
   tab.visit(path)
   tab
 }

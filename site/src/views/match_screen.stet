@@ -5,6 +5,7 @@ import ../rules/seating { max_teams }
 import ../rules/split { Split }
 import ../state
 import ./attendance { Attendance }
+import ./comparison { Comparison }
 import ./jersey { Jersey }
 import ./offers { Offers }
 import ./pitches { Pitches }
@@ -63,7 +64,9 @@ view Choosing(teams: Split) {
     </div>
   </header>
   <Offers/>
-  <tabs.Panel id="offers" class="teams"><Pitches teams={teams}/></tabs.Panel>
+  <tabs.Panel id="offers" class="teams">
+    <Pitches teams={teams}/><Comparison teams={teams}/>
+  </tabs.Panel>
 }
 
 view TeamCountPicker() {
