@@ -2,6 +2,7 @@
 import calls { CallError }
 import icons { Icon }
 import router
+import widgets/toasts
 import ./state
 import ./views/match_screen { MatchScreen }
 
@@ -27,6 +28,7 @@ view Frame(children: view()) {
       }
       children()
     </main>
+    <toasts.ToastList/>
   </div>
 }
 

@@ -4,6 +4,7 @@ import locale
 import random { Rng }
 import storage
 import time
+import widgets/toasts
 import ./rules/club { Club }
 import ./rules/matchday { Matchday }
 import ./rules/sample
@@ -55,3 +56,14 @@ pub fn set_extra_player(extra: ExtraPlayer) { change_club(it => it.extra_player 
 pub fn deal() { change((edit it, edit rng) => it.deal(edit rng)) }
 
 pub fn choose(offer: Size) { @saved.change(it => it.choose(offer)) }
+
+pub fn lock(id: Int, team: Team) {
+  change((edit it, edit rng) => it.lock(id, team, edit rng)) catch _ {
+    toasts.show(
+      "The locks leave no room on {@club.shirts[team].label}. Unlock someone first.",
+      kind: :warning,
+    )
+  }
+}
+
+pub fn unlock(ids: [Int]) { change((edit it, edit rng) => it.unlock(ids, edit rng)) }

@@ -62,3 +62,8 @@ pub fn open_sample() -> BrowserTab {
 pub fn names_on(tab: BrowserTab, shirt: Str) -> List<Text> {
   tab.texts(css(".pitch.shirt-{shirt} .name")).sorted()
 }
+
+pub fn move(tab: BrowserTab, name: Str, shirt: Str) {
+  tab.click("Move {name}")
+  tab.click("Move to {shirt} and lock")
+}

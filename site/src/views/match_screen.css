@@ -11,6 +11,7 @@
 
 .teams { display: grid; grid-template-columns: minmax(0, 1fr); gap: 1rem }
 section.teams { outline: none }
+.locks { margin-top: -0.4rem; font-size: 0.875rem; text-align: center }
 
 .waiting {
   --mowing: 90deg;

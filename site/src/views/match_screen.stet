@@ -65,8 +65,21 @@ view Choosing(teams: Split) {
   </header>
   <Offers/>
   <tabs.Panel id="offers" class="teams">
-    <Pitches teams={teams}/><Comparison teams={teams}/>
+    <Pitches teams={teams}/><Locks teams={teams}/><Comparison teams={teams}/>
   </tabs.Panel>
+}
+
+view Locks(teams: Split) {
+  ids = teams.locks().map(lock => lock.0)
+
+  <p class="locks muted">
+    if ids.is_empty() {
+      "Tap a shirt to lock that player on their team, or a name to move them."
+    } else {
+      "{ids.size.with_noun("player is", "players are")} locked, and will stay put. "
+      <button class="link" on.click={state.unlock(ids)}>"Unlock all"</button>
+    }
+  </p>
 }
 
 view TeamCountPicker() {

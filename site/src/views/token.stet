@@ -1,10 +1,42 @@
-// One player on a pitch.
+// One player on a pitch. Their shirt locks and unlocks them, and their name has a menu.
+import icons { Icon }
+import widgets/menus
 import ../rules/seating { Seat }
+import ../state
 import ./jersey { Jersey }
 
 pub view Token(seat: Seat) {
-  <li class="token">
-    <Jersey mark={if seat.player.is_keeper() { "GK" } else { "" }}/>
-    <span class="name">{seat.player.name}</span>
+  fn toggle_lock() {
+    if seat.is_locked {
+      state.unlock([seat.player.id])
+    } else {
+      state.lock(seat.player.id, seat.team)
+    }
+  }
+
+  player = seat.player
+
+  <li class="token" class.locked={seat.is_locked}>
+    <button
+      class="plain shirt"
+      aria-label="Lock {player.name}"
+      aria-pressed={seat.is_locked}
+      on.click={toggle_lock()}
+    >
+      <Jersey mark={if player.is_keeper() { player.position.short } else { "" }}/>
+      <span class="padlock"><Icon name={icons.lock}/></span>
+    </button>
+    <menus.Menu class="plain name" aria-label="Move {player.name}">
+      view label() { {player.name} }
+      for team in 0..state.club.team_count if team != seat.team {
+        shirt = state.club.shirts[team]
+        <menus.MenuItem class="shirt-{shirt.name}" on.click={state.lock(player.id, team)}>
+          <Jersey/>"Move to {shirt.label} and lock"
+        </menus.MenuItem>
+      }
+      <menus.MenuItem on.click={state.set_present([player.id], false)}>
+        <Icon name={icons.log_out}/>"Not playing"
+      </menus.MenuItem>
+    </menus.Menu>
   </li>
 }
