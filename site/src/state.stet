@@ -6,7 +6,7 @@ import storage
 import time
 import widgets/toasts
 import ./rules/club { Club }
-import ./rules/matchday { Matchday }
+import ./rules/matchday { Kickoff, Matchday }
 import ./rules/sample
 import ./rules/seating { Team, TeamCount }
 import ./rules/shirt { Shirt }
@@ -20,6 +20,9 @@ pub live judge = @club.judge()
 pub live is_unreadable = @saved.is_unreadable
 
 fn change<E>(make_change: pure fn(edit Matchday, edit Rng) fails E) fails E {
+  // A phone that has just woken may get a tap before its timers have run.
+  finish_if_overdue()
+
   seed = Random.below(1 << 48)
   @saved.change(it => {
     var rng = random.new(seed)
@@ -67,3 +70,32 @@ pub fn lock(id: Int, team: Team) {
 }
 
 pub fn unlock(ids: [Int]) { change((edit it, edit rng) => it.unlock(ids, edit rng)) }
+
+pub fn kick_off() {
+  kickoff = Kickoff { at: Clock.now(), day: today() }
+  change((edit it, _) => it.kick_off(kickoff))
+}
+
+pub fn reopen() { change((edit it, edit rng) => it.reopen(edit rng)) }
+
+pub fn finish() {
+  change((edit it, _) => it.finish())
+  toasts.show("The game is in the history, and the ticks are cleared.", kind: :success)
+}
+
+task finish_forgotten_game {
+  run while @day.is_playing()
+
+  loop {
+    finish_if_overdue()
+    await sleep(10s)
+  }
+}
+
+fn finish_if_overdue() {
+  now = Clock.now()
+  if @day.is_overdue(now) {
+    // Another tab may have got there first.
+    @saved.change(it => if it.is_overdue(now) { it.finish() })
+  }
+}

@@ -20,9 +20,11 @@ pub view Attendance() {
       for player in @players { <Tick player={player}/> }
     </div>
     <footer class="row">
+      ids = @players.map(player => player.id)
       if state.day.teams() is none {
-        ids = @players.map(player => player.id)
         <button class="ghost small" on.click={state.set_present(ids, true)}>"Tick all"</button>
+      }
+      if not state.day.is_playing() {
         <button class="ghost small" on.click={state.set_present(ids, false)}>"Clear"</button>
       }
     </footer>

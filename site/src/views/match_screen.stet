@@ -19,6 +19,7 @@ pub view MatchScreen() {
       <Attendance/>
       <section class="teams" aria-label="Teams" tabindex="-1">
         match state.day.teams() {
+          some(teams) if state.day.is_playing() => <Playing teams={teams}/>
           some(teams) => <Choosing teams={teams}/>
           none => <Gathering/>
         }
@@ -61,12 +62,31 @@ view Choosing(teams: Split) {
     <div class="row">
       <TeamCountPicker/>
       <button on.click={state.deal()}><Icon name={icons.shuffle}/>"Deal again"</button>
+      <button class="primary" on.click={state.kick_off()}>
+        <Icon name={icons.check}/>"Play these teams"
+      </button>
     </div>
   </header>
   <Offers/>
   <tabs.Panel id="offers" class="teams">
     <Pitches teams={teams}/><Locks teams={teams}/><Comparison teams={teams}/>
   </tabs.Panel>
+}
+
+view Playing(teams: Split) {
+  <header class="title-bar">
+    <h1>"Game on"</h1>
+    <div class="row">
+      <button class="ghost" on.click={state.reopen()}>
+        <Icon name={icons.arrow_left}/>"Back to splits"
+      </button>
+      <button on.click={state.finish()}><Icon name={icons.flag}/>"Finish game"</button>
+    </div>
+  </header>
+  <p class="muted">"Tick any latecomers, and they'll be fitted in."</p>
+  <Pitches teams={teams}/>
+  <Locks teams={teams}/>
+  <Comparison teams={teams}/>
 }
 
 view Locks(teams: Split) {

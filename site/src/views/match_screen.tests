@@ -1,5 +1,5 @@
-import test_tabs { css }
-import ../visits { names_on, open_club, open_sample, small_club }
+import test_tabs { css, role, wait }
+import ../visits { names_on, open_club, open_sample, open_teams, small_club }
 
 with test_tabs
 
@@ -58,6 +58,34 @@ test "taking another team's shirts trades with them" {
   tab.click("Deal teams")
   (reds, blues) = (names_on(tab, "red"), names_on(tab, "blue"))
   tab.click("Change Red shirts")
-  tab.click(test_tabs.role(:menuitemradio, "Blue"))
+  tab.click(role(:menuitemradio, "Blue"))
   expect (names_on(tab, "blue"), names_on(tab, "red")) == (reds, blues)
+}
+
+test "the chosen split is the one that's played, and it's still there on going back" {
+  tab = open_sample()
+  tab.click("Deal teams")
+  tab.click(css(".letter", text: "Split B"))
+  reds = names_on(tab, "red")
+  tab.click("Play these teams")
+  tab.reload()
+  expect tab.is_visible("Game on") and names_on(tab, "red") == reds
+  tab.click("Back to splits")
+  expect tab.count(css(".offer")) == 3 and names_on(tab, "red") == reds
+}
+
+test "finishing a game clears the ticks" {
+  tab = open_teams(red: ["Ann"], blue: ["Bo"])
+  tab.click("Play these teams")
+  tab.click("Finish game")
+  expect tab.texts(css(".turnout")) == ["0 of 7 · 0 keepers"] and tab.is_disabled("Deal teams")
+}
+
+test "a game that nobody finishes is over after twelve hours" {
+  tab = open_teams(red: ["Ann"], blue: ["Bo"])
+  tab.click("Play these teams")
+  wait(11h)
+  expect tab.is_visible("Game on")
+  wait(61m)
+  expect tab.texts(css(".turnout")) == ["0 of 7 · 0 keepers"]
 }
