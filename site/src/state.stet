@@ -11,6 +11,8 @@ import ./rules/sample
 import ./rules/seating { Team, TeamCount }
 import ./rules/shirt { Shirt }
 import ./rules/strength { ExtraPlayer }
+import ./rules/swapping { Swap }
+import ./rules/transfers { Transfer }
 
 live saved = storage.slot("matchday", Matchday(Club {}))
 
@@ -19,7 +21,10 @@ pub live club = @day.club
 pub live judge = @club.judge()
 pub live is_unreadable = @saved.is_unreadable
 
-fn change<E>(make_change: pure fn(edit Matchday, edit Rng) fails E) fails E {
+// Who has joined, left or moved, since the organizer last said that she'd seen it.
+pub var news = List<Transfer>()
+
+fn save<E>(make_change: pure fn(edit Matchday, edit Rng) fails E) fails E {
   // A phone that has just woken may get a tap before its timers have run.
   finish_if_overdue()
 
@@ -30,8 +35,33 @@ fn change<E>(make_change: pure fn(edit Matchday, edit Rng) fails E) fails E {
   })
 }
 
+// Makes a change after which any news is out of date, such as a new deal.
+fn change(make_change: pure fn(edit Matchday, edit Rng)) {
+  save(make_change)
+  clear_news()
+}
+
+// Makes a change that the teams outlast, and adds to the news whatever it does to them.
+fn adjust<E>(make_change: pure fn(edit Matchday, edit Rng) fails E) fails E {
+  before = copy @day
+  save(make_change)
+  report_since(before)
+}
+
+fn report_since(earlier: Matchday) {
+  if earlier.teams() is some(before)
+      and @day.teams() is some(after)
+      and before.team_count == after.team_count {
+    @news.append(transfers.between(before, after))
+  } else {
+    clear_news()
+  }
+}
+
+pub fn clear_news() { @news = [] }
+
 fn change_club<E>(make_change: pure fn(edit Club) fails E) fails E {
-  change((edit it, edit rng) => {
+  adjust((edit it, edit rng) => {
     var changed = copy it.club
     make_change(edit changed)
     it.set_club(changed, edit rng)
@@ -58,10 +88,12 @@ pub fn set_extra_player(extra: ExtraPlayer) { change_club(it => it.extra_player 
 
 pub fn deal() { change((edit it, edit rng) => it.deal(edit rng)) }
 
-pub fn choose(offer: Size) { @saved.change(it => it.choose(offer)) }
+pub fn choose(offer: Size) {
+  if offer != @day.chosen { change((edit it, _) => it.choose(offer)) }
+}
 
 pub fn lock(id: Int, team: Team) {
-  change((edit it, edit rng) => it.lock(id, team, edit rng)) catch _ {
+  adjust((edit it, edit rng) => it.lock(id, team, edit rng)) catch _ {
     toasts.show(
       "The locks leave no room on {@club.shirts[team].label}. Unlock someone first.",
       kind: :warning,
@@ -69,7 +101,9 @@ pub fn lock(id: Int, team: Team) {
   }
 }
 
-pub fn unlock(ids: [Int]) { change((edit it, edit rng) => it.unlock(ids, edit rng)) }
+pub fn unlock(ids: [Int]) { adjust((edit it, edit rng) => it.unlock(ids, edit rng)) }
+
+pub fn swap(swaps: [Swap]) { adjust((edit it, edit rng) => it.swap(swaps, edit rng)) }
 
 pub fn kick_off() {
   kickoff = Kickoff { at: Clock.now(), day: today() }

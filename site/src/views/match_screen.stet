@@ -7,9 +7,10 @@ import ../state
 import ./attendance { Attendance }
 import ./comparison { Comparison }
 import ./jersey { Jersey }
-import ./offers { Offers }
+import ./offers { Offers, Verdict }
 import ./pitches { Pitches }
 import ./welcome { Welcome }
+import ./changes { Changes }
 
 pub view MatchScreen() {
   if state.club.roster.players.is_empty() {
@@ -69,7 +70,10 @@ view Choosing(teams: Split) {
   </header>
   <Offers/>
   <tabs.Panel id="offers" class="teams">
-    <Pitches teams={teams}/><Locks teams={teams}/><Comparison teams={teams}/>
+    if not state.news.is_empty() { <Changes teams={teams}/> }
+    <Pitches teams={teams}/>
+    <Locks teams={teams}/>
+    <Comparison teams={teams}/>
   </tabs.Panel>
 }
 
@@ -83,7 +87,11 @@ view Playing(teams: Split) {
       <button on.click={state.finish()}><Icon name={icons.flag}/>"Finish game"</button>
     </div>
   </header>
-  <p class="muted">"Tick any latecomers, and they'll be fitted in."</p>
+  <div class="title-bar">
+    <Verdict gap={state.judge.gap_percent(teams.seats)}/>
+    <p class="muted">"Tick any latecomers, and they'll be fitted in."</p>
+  </div>
+  <Changes teams={teams}/>
   <Pitches teams={teams}/>
   <Locks teams={teams}/>
   <Comparison teams={teams}/>

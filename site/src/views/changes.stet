@@ -1,0 +1,62 @@
+// Who has joined, left or moved since the teams were dealt, and the swaps that would even them out.
+import icons { Icon }
+import ../rules/split { Split }
+import ../rules/swapping { Plan }
+import ../rules/transfers { Transfer }
+import ../state
+import ./jersey { Jersey }
+
+pub view Changes(teams: Split) {
+  live plans = swapping.plans(teams, state.judge)
+
+  if state.news.is_empty() and @plans.is_empty() { return }
+  <section class="panel changes" aria-label="Changes">
+    if not state.news.is_empty() {
+      <div class="told">
+        <ul class="news" aria-live="polite">
+          for at, transfer in state.news key at {
+            <li class="who shirt-{state.club.shirts[transfer.team].name}">
+              <Jersey/>{sentence(transfer)}
+            </li>
+          }
+        </ul>
+        <button class="ghost small" on.click={state.clear_news()}>"Got it"</button>
+      </div>
+    }
+    for plan in @plans key plan.swaps.size { <Suggestion teams={teams} plan={plan}/> }
+  </section>
+}
+
+fn sentence(transfer: Transfer) -> Text {
+  shirt = state.club.shirts[transfer.team].label
+  match transfer.event {
+    :joined => "{transfer.name} joins {shirt}"
+    :left => "{transfer.name} leaves {shirt}"
+    :moved => "{transfer.name} moves to {shirt}"
+    :released => "{transfer.name} is unlocked and moves to {shirt}, to keep the sizes even"
+  }
+}
+
+view Suggestion(teams: Split, plan: Plan) {
+  <div class="suggestion">
+    for swap in plan.swaps key swap.0 {
+      <span class="swap">
+        <Wearer teams={teams} id={swap.0}/>
+        <Icon name={icons.arrow_left_right}/><span class="sr-only">" with "</span>
+        <Wearer teams={teams} id={swap.1}/>
+      </span>
+    }
+    <span class="gain muted">
+      "Cuts the gap from {state.judge.gap_percent(teams.seats)}% to {plan.gap_percent}%"
+    </span>
+    <button on.click={state.swap(plan.swaps)}>
+      if plan.swaps.size == 1 { "Make one swap" } else { "Make two swaps" }
+    </button>
+  </div>
+}
+
+view Wearer(teams: Split, id: Int) {
+  seat = teams.seats[teams.find(id) else return]
+
+  <span class="who shirt-{state.club.shirts[seat.team].name}"><Jersey/>{seat.player.name}</span>
+}
