@@ -3,6 +3,7 @@ import calls { CallError }
 import icons { Icon }
 import router
 import widgets/toasts
+import ./display { Display }
 import ./state
 import ./views/match_screen { MatchScreen }
 
@@ -36,9 +37,14 @@ fn current(segment: Str) -> Literal? {
   if (router.segments().first() else "") == segment { "page" } else { none }
 }
 
-view MatchDay() at "/" in Frame {
+view MatchPage() at "/" in Frame {
   <title>"Fair Team Picker"</title>
   <MatchScreen/>
+}
+
+view DisplayPage() at "/display" {
+  <title>"Today's teams"</title>
+  <Display teams={state.lineups}/>
 }
 
 view NotFound(error: CallError) at else in Frame {

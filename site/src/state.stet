@@ -7,6 +7,7 @@ import time
 import widgets/toasts
 import ./rules/club { Club }
 import ./rules/matchday { Kickoff, Matchday }
+import ./rules/poster
 import ./rules/sample
 import ./rules/seating { Team, TeamCount }
 import ./rules/shirt { Shirt }
@@ -20,6 +21,13 @@ pub live day = @saved.value
 pub live club = @day.club
 pub live judge = @club.judge()
 pub live is_unreadable = @saved.is_unreadable
+
+// Splits that are still being chosen from are never shown to the players.
+pub live lineups = if @day.is_playing() and @day.teams() is some(teams) {
+  poster.lineups(teams, @club.shirts)
+} else {
+  []
+}
 
 // Who has joined, left or moved, since the organizer last said that she'd seen it.
 pub var news = List<Transfer>()
@@ -118,8 +126,6 @@ pub fn finish() {
 }
 
 task finish_forgotten_game {
-  run while @day.is_playing()
-
   loop {
     finish_if_overdue()
     await sleep(10s)

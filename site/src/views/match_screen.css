@@ -26,3 +26,7 @@ section.teams { outline: none }
 
 .line-up { font-size: clamp(1.5rem, 4vw, 2.6rem); font-weight: 800; line-height: 1.1; text-align: center }
 .deal { height: 3.2rem; padding-inline: 2rem; border: 0; background: white; color: #14532d; font-size: 1.15rem; font-weight: 700 }
+
+@media (width < 40rem) {
+  .title-bar .row, .title-bar .row > :is(a, button) { flex-grow: 1 }
+}

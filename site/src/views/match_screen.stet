@@ -85,6 +85,7 @@ view Playing(teams: Split) {
         <Icon name={icons.arrow_left}/>"Back to splits"
       </button>
       <button on.click={state.finish()}><Icon name={icons.flag}/>"Finish game"</button>
+      <a class="button primary" href="/display"><Icon name={icons.presentation}/>"Show everyone"</a>
     </div>
   </header>
   <div class="title-bar">
