@@ -27,6 +27,8 @@ h1, h2, h3 { font-weight: 750; letter-spacing: -0.015em }
   padding: 1rem var(--gutter) 3rem;
 }
 
+.sheet { display: grid; grid-template-columns: minmax(0, 1fr); gap: 1rem; width: min(100%, 60rem); margin: 0.5rem auto 0 }
+
 .sample-note { font-size: 0.875rem; color: var(--muted-foreground); text-align: center }
 
 .panel {

@@ -6,13 +6,15 @@ import widgets/toasts
 import ./display { Display }
 import ./state
 import ./views/match_screen { MatchScreen }
+import ./views/roster_screen { RosterScreen }
 
 view Frame(children: view()) {
   <div class="shell">
     <header>
       <a class="brand" href="/"><Icon name={icons.shirt}/>"Fair Team Picker"</a>
       <nav>
-        <a href="/" aria-current={current("")}><Icon name={icons.goal}/>"Match day"</a>
+        <a href="/" aria-current={current("")}><Icon name={icons.shuffle}/>"Match day"</a>
+        <a href="/roster" aria-current={current("roster")}><Icon name={icons.users}/>"Roster"</a>
       </nav>
     </header>
     <main class="screen">
@@ -40,6 +42,11 @@ fn current(segment: Str) -> Literal? {
 view MatchPage() at "/" in Frame {
   <title>"Fair Team Picker"</title>
   <MatchScreen/>
+}
+
+view RosterPage() at "/roster" in Frame {
+  <title>"Roster · Fair Team Picker"</title>
+  <RosterScreen/>
 }
 
 view DisplayPage() at "/display" {

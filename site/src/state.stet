@@ -7,6 +7,7 @@ import time
 import widgets/toasts
 import ./rules/club { Club }
 import ./rules/matchday { Kickoff, Matchday }
+import ./rules/player { Player }
 import ./rules/poster
 import ./rules/sample
 import ./rules/seating { Team, TeamCount }
@@ -83,6 +84,12 @@ fn replace_all(with_day: Matchday) { change((edit it, _) => it = copy with_day) 
 pub fn load_sample() { replace_all(Matchday(sample.club_on(today()))) }
 
 pub fn start_afresh() { replace_all(Matchday(Club {})) }
+
+pub fn add_player(player: Player) { change_club(it => it.roster.add(player)) }
+
+pub fn update_player(player: Player) { change_club(it => it.roster.update(player)) }
+
+pub fn remove_player(id: Int) { change_club(it => it.roster.remove(id)) }
 
 pub fn set_present(ids: [Int], is_present: Bool) {
   change_club(it => it.roster.set_present(ids, is_present))

@@ -1,4 +1,5 @@
 // A person on the roster, and what the organizer privately thinks of their game.
+import fields
 import json { Json }
 
 pub const max_rating = 10
@@ -7,7 +8,7 @@ pub type Rating = Int where 1 <= it <= max_rating
 
 // `line` is what a team's players in that position are called together.
 pub table Position | label: Str   | short: Str | line: Str {
-  keeper           | "Goalkeeper" | "GK"       | "Goal"
+  keeper           | "Keeper"     | "GK"       | "Goal"
   defender         | "Defender"   | "DEF"      | "Back line"
   midfielder       | "Midfielder" | "MID"      | "Midfield"
   forward          | "Forward"    | "FWD"      | "Front line"
@@ -30,6 +31,7 @@ pub data Player {
 }
 
 pub Player is Json
+pub Player is fields.Fields
 
 pub fn Player.is_keeper(self) -> Bool { @position == :keeper }
 

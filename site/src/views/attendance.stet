@@ -1,9 +1,12 @@
 // The list that the organizer ticks. Players crowd round it, so it shows no ratings.
+import icons { Icon }
 import locale
 import ../rules/player { Player }
 import ../state
+import ./player_form { NewPlayerDialog }
 
 pub view Attendance() {
+  var is_adding = false
   live players = by_name(state.club.roster.players)
   live present = state.club.roster.present()
   live keepers = @present.count(player => player.is_keeper())
@@ -27,7 +30,13 @@ pub view Attendance() {
       if not state.day.is_playing() {
         <button class="ghost small" on.click={state.set_present(ids, false)}>"Clear"</button>
       }
+      <button class="small end" on.click={@is_adding = true}>
+        <Icon name={icons.plus}/>"Someone new"
+      </button>
     </footer>
+    if @is_adding {
+      <NewPlayerDialog is_present={true} on.close={@is_adding = false}/>
+    }
   </section>
 }
 

@@ -10,6 +10,7 @@
 .stack { --gap: 1.25rem }
 h1 { font-size: clamp(2.1rem, 4.5vw, 3.4rem); line-height: 1.05; letter-spacing: -0.03em }
 .lead { font-size: 1.15rem; color: var(--muted-foreground) }
+.row > * { height: 2.9rem; padding-inline: 1.25rem; font-weight: 650 }
 
 .picture {
   --jersey-size: clamp(2rem, 4vw, 3.2rem);

@@ -13,6 +13,7 @@ pub view Welcome() {
       </p>
       <div class="row">
         <button class="primary" on.click={state.load_sample()}>"Try it with a sample club"</button>
+        <a class="button" href="/roster">"Add my own players"</a>
       </div>
       <small class="muted">
         "There's no account. Your players and their ratings stay in this browser."

@@ -1,0 +1,65 @@
+import test_tabs { BrowserTab, css, open_tab, role }
+import ../visits { names_on, open_club, open_teams, small_club }
+
+with test_tabs
+
+fn slider(label: Str) -> Text { css("input[aria-label={label}]") }
+
+fn listed(tab: BrowserTab) -> Text { tab.texts(css(".player")).join(" ") }
+
+test "a new player is listed in order, with their ratings" {
+  tab = open_club(small_club(), path: "/roster")
+  tab.click("Add player")
+  tab.type("Name", " Abe ")
+  tab.click(role(:button, "Defender"))
+  tab.type(slider("Attack"), "2")
+  tab.type(slider("Stamina"), "10")
+  tab.click("Save")
+  expect listed(tab) == "Abe Ann Bo Cy Di Ed Fay Gil"
+  expect tab.texts(css(".figure"))[..6] == ["2", "5", "10", "10", "3", "9"]
+  expect tab.texts(css(".badge .wide-only"))[..2] == ["Defender", "Forward"]
+}
+
+test "a blank or repeated name is refused, and Cancel changes nothing" {
+  tab = open_club(small_club(), path: "/roster")
+  tab.click("Edit Bo")
+  tab.type("Name", " ")
+  tab.click("Save")
+  expect tab.is_visible("Give the player a name.")
+  tab.type("Name", "ann")
+  tab.click("Save")
+  expect tab.screen().contains("Someone already has that name.")
+  tab.click("Cancel")
+  expect listed(tab) == "Ann Bo Cy Di Ed Fay Gil"
+}
+
+test "changes to the roster during a game keep its teams to the rules" {
+  tab = open_teams(red: ["Fay", "Di", "Ann"], blue: ["Gil", "Cy", "Bo"])
+  tab.click("Play these teams")
+  tab.click("Roster")
+  tab.click("Edit Di")
+  tab.click(role(:button, "Keeper"))
+  tab.click("Save")
+  tab.click("Edit Ann")
+  tab.click("Remove")
+  tab.click("Match day")
+  expect (names_on(tab, "red") + names_on(tab, "blue")).sorted() == ["Bo", "Cy", "Di", "Fay", "Gil"]
+  expect tab.count(css(".no-keeper")) == 0
+}
+
+test "a new face at the game is ticked and given a team" {
+  tab = open_teams(red: ["Di", "Ann"], blue: ["Bo"])
+  tab.click("Someone new")
+  tab.type("Name", "Hal")
+  tab.press("enter")
+  expect names_on(tab, "blue") == ["Bo", "Hal"]
+}
+
+test "an edit closes if another tab removes its player" {
+  tab = open_club(small_club(), path: "/roster")
+  tab.click("Edit Bo")
+  other = open_tab("/roster")
+  other.click("Edit Bo")
+  other.click("Remove")
+  expect not tab.is_visible("Save") and listed(tab) == "Ann Cy Di Ed Fay Gil"
+}
