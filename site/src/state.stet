@@ -87,6 +87,12 @@ pub fn start_afresh() { replace_all(Matchday(Club {})) }
 
 pub fn add_player(player: Player) { change_club(it => it.roster.add(player)) }
 
+pub fn add_players(players: [Player]) {
+  change_club(it => for player in players { it.roster.add(player) }) catch _ {
+    toasts.show("Nobody was added, since the roster has just changed in another tab.", kind: :error)
+  }
+}
+
 pub fn update_player(player: Player) { change_club(it => it.roster.update(player)) }
 
 pub fn remove_player(id: Int) { change_club(it => it.roster.remove(id)) }

@@ -3,10 +3,12 @@ import icons { Icon }
 import extra/data_table { DataTable }
 import ../rules/player { Player, Position, Rating, Skill, max_rating }
 import ../state
+import ./paste_form { PasteDialog }
 import ./player_form { NewPlayerDialog, PlayerDialog }
 
 pub view RosterScreen() {
   var is_adding = false
+  var is_pasting = false
 
   <div class="sheet">
     <header class="title-bar">
@@ -15,6 +17,9 @@ pub view RosterScreen() {
         <p>"Ratings go from 1 to {max_rating}, and are for your eyes only."</p>
       </hgroup>
       <div class="row">
+        <button on.click={@is_pasting = true}>
+          <Icon name={icons.clipboard_paste}/>"Paste a list"
+        </button>
         <button class="primary" on.click={@is_adding = true}>
           <Icon name={icons.plus}/>"Add player"
         </button>
@@ -29,6 +34,7 @@ pub view RosterScreen() {
         <PlayerTable/>
       }
     </div>
+    if @is_pasting { <PasteDialog on.close={@is_pasting = false}/> }
     if @is_adding {
       <NewPlayerDialog is_present={false} on.close={@is_adding = false}/>
     }

@@ -63,3 +63,15 @@ test "an edit closes if another tab removes its player" {
   other.click("Remove")
   expect not tab.is_visible("Save") and listed(tab) == "Ann Cy Di Ed Fay Gil"
 }
+
+test "a new club starts from a pasted list" {
+  tab = open_tab("/")
+  tab.click("Add my own players")
+  tab.click("Paste a list")
+  tab.type("One to a line", "Cy\nAnn, fwd, 9, 2")
+  expect tab.is_disabled("Add 1 player") and tab.screen().contains("“Ann, fwd, 9, 2” needs")
+  tab.type("One to a line", "Cy\nAnn, fwd, 9, 2, 7\nCY")
+  expect tab.is_visible("Already listed: CY.")
+  tab.click("Add 2 players")
+  expect listed(tab) == "Ann Cy" and tab.texts(css(".figure")).join(" ") == "9 2 7 5 5 5"
+}

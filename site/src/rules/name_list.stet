@@ -1,0 +1,90 @@
+// Reads a list of players that's been pasted from a group chat or a spreadsheet.
+import unicode
+import ./player { Player, Position, Rating }
+import ./roster { Roster }
+
+const digits = ascii_set("0123456789")
+
+pub data Reading {
+  players: List<Player> = [],
+  repeated: List<Text> = [],
+  unclear_lines: List<Text> = [],
+}
+
+// Names that are on the roster already, or earlier in the list, are `repeated`.
+pub fn read_list(text: Str, roster: Roster) -> Reading {
+  var reading = Reading {}
+  var known = Set.of(roster.players.map(player => unicode.name_key(player.name)))
+  for line in text.lines() {
+    players = read_line(line) else {
+      reading.unclear_lines.push(line)
+      continue
+    }
+
+    for player in players {
+      if known.add(unicode.name_key(player.name)) {
+        reading.players.push(player)
+      } else {
+        reading.repeated.push(player.name)
+      }
+    }
+  }
+
+  reading
+}
+
+// A line has commas or tabs between its cells. It's either just names, or one name with a position,
+// three ratings or both.
+fn read_line(line: Str) -> List<Player>? {
+  cells = without_bullet(line)
+    .replace("\t", ",")
+    .split(',')
+    .list()
+    .map(cell => Text(unicode.trim(cell)))
+    .filter(cell => not cell.is_empty())
+  if cells.is_empty() { return [] }
+  if is_number(cells[0]) { return none }
+  if cells[1..].all(cell => position_named(cell) is none and not is_number(cell)) {
+    return cells.map(name => Player { id: 0, name })
+  }
+
+  position = position_named(cells[1])
+  player = Player { id: 0, name: cells[0], position: position else :midfielder }
+  match cells[if position is none { 1 } else { 2 }..] {
+    [] => [player]
+    [attack, defense, stamina] => [
+      Player {
+        ..player,
+        attack: try rating_in(attack),
+        defense: try rating_in(defense),
+        stamina: try rating_in(stamina),
+      },
+    ]
+    else => none
+  }
+}
+
+// A sign-up list often has "1." or "-" before each name.
+fn without_bullet(line: Str) -> Str {
+  start = line.trim()
+  rest = start[start.bytes.skip(0, digits)..]
+  rest.strip_prefix(".")
+    else rest.strip_prefix(")")
+    else rest.strip_prefix("-")
+    else rest.strip_prefix("•")
+    else start
+}
+
+fn position_named(cell: Str) -> Position? {
+  match cell.lower_ascii() {
+    "gk" | "keeper" | "goalkeeper" | "goalie" => :keeper
+    "def" | "defender" => :defender
+    "mid" | "midfield" | "midfielder" => :midfielder
+    "fwd" | "forward" | "striker" => :forward
+    else => none
+  }
+}
+
+fn is_number(cell: Str) -> Bool { cell.to_float() is not none }
+
+fn rating_in(cell: Str) -> Rating? { Rating.of(try cell.to_int()) }

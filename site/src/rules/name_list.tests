@@ -1,0 +1,26 @@
+fn names_in(text: Str) -> List<Text> {
+  read_list(text, Roster()).players.map(player => player.name)
+}
+
+test "names may be numbered, on lines of their own, or between commas" {
+  expect names_in("1. Ann\r\n2) Bo B.\n\n- Mary-Jo\n• Nan, Ed ,\n12.")
+    == ["Ann", "Bo B.", "Mary-Jo", "Nan", "Ed"]
+}
+
+test "a position and ratings may follow a name" {
+  expect read_list("Ann, GK\nBo\tStriker\t9\t2\t7\nCy, 1, 10, 3", Roster()).players == [
+    Player { id: 0, name: "Ann", position: :keeper },
+    Player { id: 0, name: "Bo", position: :forward, attack: 9, defense: 2, stamina: 7 },
+    Player { id: 0, name: "Cy", attack: 1, defense: 10, stamina: 3 },
+  ]
+}
+
+test "a line that could be misread is set aside" {
+  line = each("Ann, 7", "Ann, GK, 1, 2, 11", "Ann, 1, 2.5, 3", "Ann, wing, 1, 2, 3", "7")
+  expect read_list(line, Roster()) == Reading { unclear_lines: [line] }
+}
+
+test "the roster takes whoever is read" (text: Text) {
+  var roster = Roster()
+  for player in read_list(text, Roster()).players { roster.add(player) }
+}
