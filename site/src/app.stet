@@ -5,6 +5,7 @@ import router
 import widgets/toasts
 import ./display { Display }
 import ./state
+import ./views/history_screen { HistoryScreen }
 import ./views/match_screen { MatchScreen }
 import ./views/roster_screen { RosterScreen }
 
@@ -15,6 +16,9 @@ view Frame(children: view()) {
       <nav>
         <a href="/" aria-current={current("")}><Icon name={icons.shuffle}/>"Match day"</a>
         <a href="/roster" aria-current={current("roster")}><Icon name={icons.users}/>"Roster"</a>
+        <a href="/history" aria-current={current("history")}>
+          <Icon name={icons.calendar_days}/>"History"
+        </a>
       </nav>
     </header>
     <main class="screen">
@@ -47,6 +51,11 @@ view MatchPage() at "/" in Frame {
 view RosterPage() at "/roster" in Frame {
   <title>"Roster · Fair Team Picker"</title>
   <RosterScreen/>
+}
+
+view HistoryPage() at "/history" in Frame {
+  <title>"History · Fair Team Picker"</title>
+  <HistoryScreen/>
 }
 
 view DisplayPage() at "/display" {

@@ -107,6 +107,8 @@ pub fn set_shirt(team: Team, shirt: Shirt) { change_club(it => it.set_shirt(team
 
 pub fn set_extra_player(extra: ExtraPlayer) { change_club(it => it.extra_player = extra) }
 
+pub fn forget_game(id: Int) { change_club(it => it.games.retain(game => game.id != id)) }
+
 pub fn deal() { change((edit it, edit rng) => it.deal(edit rng)) }
 
 pub fn choose(offer: Size) {

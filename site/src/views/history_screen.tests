@@ -1,0 +1,40 @@
+import test_tabs { css, open_tab, wait }
+import ../rules/fixtures { game_of }
+import ../visits { open_club, open_teams, small_club }
+
+with test_tabs
+
+test "a game is remembered as it ended, and can be forgotten" {
+  tab = open_teams(red: ["Di", "Ann"], blue: ["Bo"])
+  tab.click("Play these teams")
+  tab.click("Cy")
+  tab.click("Finish game")
+  tab.click("History")
+  expect tab.texts(css(".game h2")) == ["Monday, March 1, 2027"]
+  expect tab.texts(css(".past-side strong, .past-side span"))
+    == ["Red", "Ann, Di", "Blue", "Bo, Cy"]
+  tab.click("Forget the game of Mar 1, 2027")
+  expect tab.screen().contains("No games yet.")
+}
+
+test "a game that's left open in two tabs is filed once, under the day that it began" {
+  tab = open_teams(red: ["Ann"], blue: ["Bo"])
+  tab.click("Play these teams")
+  other = open_tab("/history")
+  wait(16h)
+  expect other.texts(css(".game h2")) == ["Monday, March 1, 2027"]
+}
+
+// Split A has Fay, Cy and Bo against Ed, Di and Ann, and in B it's Fay, Cy and Ann against the
+// rest.
+test "regular pairs are listed, and each split says how many it parts" {
+  var club = small_club()
+  club.games = List.filled(3, game_of([[0, 2], [1, 4]])) + [game_of([[1, 4], [0]])]
+  tab = open_club(club, path: "/history")
+  expect tab.texts(css(".pairs strong, .pairs .badge"))
+    == ["Ed & Bo", "4 games", "Fay & Di", "3 games"]
+  tab.click("Match day")
+  tab.click("Deal teams")
+  expect tab.texts(css(".parted"))[..2]
+    == ["Parts 2 of 2 regular pairs", "Parts 1 of 2 regular pairs"]
+}
