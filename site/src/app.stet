@@ -2,15 +2,29 @@
 import calls { CallError }
 import icons { Icon }
 import router
+import widgets/shortcuts
 import widgets/toasts
+import widgets/tooltips
 import ./display { Display }
 import ./state
 import ./views/history_screen { HistoryScreen }
 import ./views/match_screen { MatchScreen }
 import ./views/roster_screen { RosterScreen }
 
+type Command = undo | redo
+
+const commands = [
+  shortcuts.Command { id: Command.undo, label: "Undo", keys: "mod+z" },
+  shortcuts.Command { id: Command.redo, label: "Redo", keys: "mod+shift+z" },
+]
+
 view Frame(children: view()) {
-  <div class="shell">
+  var listener = shortcuts.Listener()
+
+  <div
+    class="shell"
+    on.keydown={if @listener.press(event, commands) is some(command) { run(command) }}
+  >
     <header>
       <a class="brand" href="/"><Icon name={icons.shirt}/>"Fair Team Picker"</a>
       <nav>
@@ -20,6 +34,26 @@ view Frame(children: view()) {
           <Icon name={icons.calendar_days}/>"History"
         </a>
       </nav>
+      <div class="row">
+        <button
+          class="ghost icon"
+          aria-label="Undo"
+          data-tip="Undo"
+          disabled={not state.can_undo}
+          on.click={run(:undo)}
+        >
+          <Icon name={icons.undo_2}/>
+        </button>
+        <button
+          class="ghost icon"
+          aria-label="Redo"
+          data-tip="Redo"
+          disabled={not state.can_redo}
+          on.click={run(:redo)}
+        >
+          <Icon name={icons.redo_2}/>
+        </button>
+      </div>
     </header>
     <main class="screen">
       if state.is_unreadable {
@@ -36,7 +70,15 @@ view Frame(children: view()) {
       children()
     </main>
     <toasts.ToastList/>
+    <tooltips.Tooltips/>
   </div>
+}
+
+fn run(command: Command) {
+  match command {
+    :undo => state.step_back()
+    :redo => state.step_forward()
+  }
 }
 
 fn current(segment: Str) -> Literal? {

@@ -1,5 +1,5 @@
-import test_tabs { css, open_blank_tab, role }
-import ./visits { open_club, open_sample, small_club }
+import test_tabs { css, open_blank_tab, open_tab, role }
+import ./visits { move, names_on, open_club, open_sample, open_teams, small_club }
 
 with test_tabs
 
@@ -28,4 +28,34 @@ test "damaged saved data is reported" {
   tab.store(:local, "matchday", "not JSON")
   tab.visit("/")
   expect tab.has_text(role(:alert), "can't be read")
+}
+
+test "Undo brings back the deal before, and Redo the one after" {
+  tab = open_sample()
+  tab.click("Deal teams")
+  first = names_on(tab, "red")
+  tab.click("Deal again")
+  second = names_on(tab, "red")
+  expect second != first
+  tab.press("ctrl+z")
+  expect names_on(tab, "red") == first
+  tab.click("Redo")
+  expect names_on(tab, "red") == second and tab.is_disabled("Redo")
+}
+
+test "an Undo during a game says who goes back" {
+  tab = open_teams(red: ["Di", "Ann"], blue: ["Bo"])
+  tab.click("Play these teams")
+  move(tab, "Di", "Blue")
+  tab.click("Undo")
+  expect tab.texts(css(".news li")) == ["Di moves to Blue", "Di moves to Red"]
+}
+
+test "two tabs keep each other's ticks, and neither can undo the other's" {
+  tab = open_club(small_club())
+  other = open_tab("/")
+  tab.click("Ann")
+  other.click("Bo")
+  expect tab.texts(css(".turnout")) == ["4 of 7 · 2 keepers"]
+  expect tab.is_disabled("Undo") and not other.is_disabled("Undo")
 }

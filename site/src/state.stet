@@ -4,6 +4,7 @@ import locale
 import random { Rng }
 import storage
 import time
+import extra/undo { History }
 import widgets/toasts
 import ./rules/club { Club }
 import ./rules/matchday { Kickoff, Matchday }
@@ -16,11 +17,15 @@ import ./rules/strength { ExtraPlayer }
 import ./rules/swapping { Swap }
 import ./rules/transfers { Transfer }
 
-live saved = storage.slot("matchday", Matchday(Club {}))
+// Undoing a step from before another tab's change would erase that tab's work.
+live saved = storage.slot("matchday", Matchday(Club {}), on.outside_change: forget_steps())
+var steps = History<Matchday>.new(max_steps: 100)
 
 pub live day = @saved.value
 pub live club = @day.club
 pub live judge = @club.judge()
+pub live can_undo = @steps.can_undo()
+pub live can_redo = @steps.can_redo()
 pub live is_unreadable = @saved.is_unreadable
 
 // Splits that are still being chosen from are never shown to the players.
@@ -37,11 +42,14 @@ fn save<E>(make_change: pure fn(edit Matchday, edit Rng) fails E) fails E {
   // A phone that has just woken may get a tap before its timers have run.
   finish_if_overdue()
 
+  before = copy @day
   seed = Random.below(1 << 48)
   @saved.change(it => {
     var rng = random.new(seed)
     make_change(edit it, edit rng)
   })
+
+  if @day != before { @steps.record(before) }
 }
 
 // Makes a change after which any news is out of date, such as a new deal.
@@ -75,6 +83,28 @@ fn change_club<E>(make_change: pure fn(edit Club) fails E) fails E {
     make_change(edit changed)
     it.set_club(changed, edit rng)
   })
+}
+
+pub fn step_back() {
+  var other = copy @day
+  if @steps.undo(edit other) { return_to(other) }
+}
+
+pub fn step_forward() {
+  var other = copy @day
+  if @steps.redo(edit other) { return_to(other) }
+}
+
+// During a game, people may already have changed shirts, and have to be told to change back.
+fn return_to(other: Matchday) {
+  before = copy @day
+  @saved.set(other)
+  if before.is_playing() and other.is_playing() { report_since(before) } else { clear_news() }
+}
+
+fn forget_steps() {
+  @steps.clear()
+  clear_news()
 }
 
 fn today() -> time.Date { locale.local_date(Clock.now()) else time.date(Clock.now()) }
@@ -152,5 +182,6 @@ fn finish_if_overdue() {
   if @day.is_overdue(now) {
     // Another tab may have got there first.
     @saved.change(it => if it.is_overdue(now) { it.finish() })
+    forget_steps()
   }
 }
