@@ -173,7 +173,7 @@ pub fn finish() {
 task finish_forgotten_game {
   loop {
     finish_if_overdue()
-    await sleep(10s)
+    await sleep(1m)
   }
 }
 

@@ -18,6 +18,7 @@ test "a game is remembered as it ended, and can be forgotten" {
 }
 
 test "a game that's left open in two tabs is filed once, under the day that it began" {
+  set_time_limit(120s)
   tab = open_teams(red: ["Ann"], blue: ["Bo"])
   tab.click("Play these teams")
   other = open_tab("/history")
@@ -30,6 +31,7 @@ test "a game that's left open in two tabs is filed once, under the day that it b
 test "regular pairs are listed, and each split says how many it parts" {
   var club = small_club()
   club.games = List.filled(3, game_of([[0, 2], [1, 4]])) + [game_of([[1, 4], [0]])]
+  for at in 0..club.games.size { club.games[at].id = at }
   tab = open_club(club, path: "/history")
   expect tab.texts(css(".pairs strong, .pairs .badge"))
     == ["Ed & Bo", "4 games", "Fay & Di", "3 games"]
