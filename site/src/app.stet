@@ -2,11 +2,13 @@
 import calls { CallError }
 import icons { Icon }
 import router
+import widgets/dialog
 import widgets/shortcuts
 import widgets/toasts
 import widgets/tooltips
 import ./display { Display }
 import ./state
+import ./views/backups { SampleNote }
 import ./views/history_screen { HistoryScreen }
 import ./views/match_screen { MatchScreen }
 import ./views/roster_screen { RosterScreen }
@@ -61,14 +63,10 @@ view Frame(children: view()) {
           "What was saved in this browser can't be read, so the page has started afresh."
         </p>
       }
-      if state.club.is_sample {
-        <p class="sample-note">
-          "You're trying a made-up club. "
-          <button class="link" on.click={state.start_afresh()}>"Clear it and start my own"</button>
-        </p>
-      }
+      if state.club.is_sample { <SampleNote/> }
       children()
     </main>
+    <dialog.ConfirmDialog/>
     <toasts.ToastList/>
     <tooltips.Tooltips/>
   </div>

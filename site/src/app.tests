@@ -6,7 +6,10 @@ with test_tabs
 test "the sample club can be tried, and then cleared away" {
   tab = open_sample()
   expect tab.texts(css(".turnout")) == ["21 of 26 · 2 keepers"]
-  tab.click("Clear it and start my own")
+  tab.click("Start my own")
+  tab.click("Clear it")
+  expect tab.address() == "/roster"
+  tab.click("Match day")
   expect tab.is_visible("Try it with a sample club")
 }
 

@@ -107,9 +107,9 @@ fn forget_steps() {
   clear_news()
 }
 
-fn today() -> time.Date { locale.local_date(Clock.now()) else time.date(Clock.now()) }
+pub fn today() -> time.Date { locale.local_date(Clock.now()) else time.date(Clock.now()) }
 
-fn replace_all(with_day: Matchday) { change((edit it, _) => it = copy with_day) }
+pub fn replace_all(with_day: Matchday) { change((edit it, _) => it = copy with_day) }
 
 pub fn load_sample() { replace_all(Matchday(sample.club_on(today()))) }
 

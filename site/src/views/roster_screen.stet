@@ -3,6 +3,7 @@ import icons { Icon }
 import extra/data_table { DataTable }
 import ../rules/player { Player, Position, Rating, Skill, max_rating }
 import ../state
+import ./backups { Backups }
 import ./paste_form { PasteDialog }
 import ./player_form { NewPlayerDialog, PlayerDialog }
 
@@ -34,6 +35,7 @@ pub view RosterScreen() {
         <PlayerTable/>
       }
     </div>
+    <Backups/>
     if @is_pasting { <PasteDialog on.close={@is_pasting = false}/> }
     if @is_adding {
       <NewPlayerDialog is_present={false} on.close={@is_adding = false}/>

@@ -61,7 +61,7 @@ test "an edit closes if another tab removes its player" {
   other = open_tab("/roster")
   other.click("Edit Bo")
   other.click("Remove")
-  expect not tab.is_visible("Save") and listed(tab) == "Ann Cy Di Ed Fay Gil"
+  expect not tab.is_visible(role(:dialog)) and listed(tab) == "Ann Cy Di Ed Fay Gil"
 }
 
 test "a new club starts from a pasted list" {
