@@ -103,7 +103,7 @@ view Locks(teams: Split) {
 
   <p class="locks muted">
     if ids.is_empty() {
-      "Tap a shirt to lock that player on their team, or a name to move them."
+      "Tap a shirt to lock that player. To move someone, drag their shirt or tap their name."
     } else {
       "{ids.size.with_noun("player is", "players are")} locked, and will stay put. "
       <button class="link" on.click={state.unlock(ids)}>"Unlock all"</button>

@@ -10,7 +10,8 @@
 
 /* The pitches share their rows, so a line that wraps on one stays level with the rest. */
 .pitch, .turf { display: grid; grid-template: subgrid / minmax(0, 1fr); gap: 0 }
-.pitch { grid-row: span 5 }
+.pitch { grid-row: span 5; border-radius: 1rem; user-select: none }
+.target { box-shadow: 0 0 0 2px var(--background), 0 0 0 5px var(--primary) }
 .turf { grid-row: span 4; padding: 0.75rem; border-radius: 0 0 1rem 1rem }
 
 header {

@@ -6,6 +6,7 @@ import ../rules/seating { Seat, Team }
 import ../rules/shirt { Shirt }
 import ../rules/split { Split }
 import ../state
+import ./carrying { CarriedShirt }
 import ./jersey { Jersey }
 import ./token { Token }
 
@@ -13,12 +14,18 @@ pub view Pitches(teams: Split) {
   <div class="pitches of-{teams.team_count}">
     for team in 0..teams.team_count { <Pitch team={team} members={teams.members(team)}/> }
   </div>
+  if carrying.carried is some(seat) { <CarriedShirt seat={seat}/> }
 }
 
 view Pitch(team: Team, members: List<Seat>) {
   live shirt = state.club.shirts[team]
 
-  <section class="pitch shirt-{@shirt.name}" aria-label="{@shirt.label} team" data-team={team}>
+  <section
+    class="pitch shirt-{@shirt.name}"
+    aria-label="{@shirt.label} team"
+    data-team={team}
+    class.target={carrying.target == team}
+  >
     <header>
       <ShirtMenu team={team} worn={@shirt}/>
       <span class="head-count">{members.size.with_noun("player", "players")}</span>

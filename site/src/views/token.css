@@ -24,6 +24,7 @@
 }
 
 .padlock :global(svg) { width: 0.85rem; height: 0.85rem; stroke-width: 2.75 }
+.carried { opacity: 0.35 }
 .locked .padlock { opacity: 1 }
 .locked .name { background: white; color: #1b1d1c }
 .shirt:focus-visible, .name:focus-visible { outline: 2px solid white }

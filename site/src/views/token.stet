@@ -1,8 +1,10 @@
-// One player on a pitch. Their shirt locks and unlocks them, and their name has a menu.
+// One player on a pitch. Their shirt is tapped to lock them or dragged to move them, and their
+// name opens a menu.
 import icons { Icon }
 import widgets/menus
 import ../rules/seating { Seat }
 import ../state
+import ./carrying
 import ./jersey { Jersey }
 
 pub view Token(seat: Seat) {
@@ -16,12 +18,18 @@ pub view Token(seat: Seat) {
 
   player = seat.player
 
-  <li class="token" class.locked={seat.is_locked}>
+  <li
+    class="token"
+    class.locked={seat.is_locked}
+    class.carried={carrying.carried?.player.id == player.id}
+  >
     <button
       class="plain shirt"
       aria-label="Lock {player.name}"
       aria-pressed={seat.is_locked}
       on.click={toggle_lock()}
+      on.pointerdown={carrying.begin(seat, event.handle)}
+      on.touchmove={if carrying.carried is not none { event.prevent_default() }}
     >
       <Jersey mark={if player.is_keeper() { player.position.short } else { "" }}/>
       <span class="padlock"><Icon name={icons.lock}/></span>
