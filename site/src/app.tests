@@ -62,3 +62,25 @@ test "two tabs keep each other's ticks, and neither can undo the other's" {
   expect tab.texts(css(".turnout")) == ["4 of 7 · 2 keepers"]
   expect tab.is_disabled("Undo") and not other.is_disabled("Undo")
 }
+
+test "every screen fits a phone, even with a very long name" {
+  tab = open_tab("/")
+  tab.resize(360, 740)
+  expect not tab.overflows_horizontally(css("html"))
+  tab.click("Try it with a sample club")
+  tab.click("Someone new")
+  tab.type("Name", "Maximiliana Featherstonehaugh-Cholmondeley")
+  tab.click("Save")
+  for step in [
+    "Roster", "History", "Match day", "Deal teams", "Play these teams", "Zoe", "Show everyone",
+  ] {
+    tab.click(step)
+    expect not tab.overflows_horizontally(css("html"))
+  }
+}
+
+test "random clicking and typing never breaks the page" {
+  set_time_limit(120s)
+  tab = open_teams(red: ["Fay", "Di", "Ann"], blue: ["Ed", "Cy", "Bo"])
+  tab.run_random_steps(150)
+}

@@ -20,6 +20,8 @@ header { display: flex; justify-content: space-between }
 .lineup {
   --jersey-edge: currentColor;
   --jersey-size: 1.15em;
+  display: grid;
+  grid-template: auto 1fr / minmax(0, 1fr);
   container-type: inline-size;
   padding: clamp(0.8rem, 2.4vw, 2.5rem);
   border: 1px solid #8885;
@@ -41,11 +43,11 @@ h2 {
   text-transform: uppercase;
 }
 
-ul { margin: 0.6em 0 0; padding: 0; font-size: clamp(1.1rem, 15cqi, 5.6vh); font-weight: 700; list-style: none }
+ul { display: grid; grid-auto-rows: minmax(min-content, 2.1em); align-items: center; margin: 0.6em 0 0; padding: 0; font-size: clamp(1.1rem, 15cqi, 5.6vh); font-weight: 700; list-style: none }
 li { margin: 0; padding-block: 0.22em; line-height: 1.1; overflow-wrap: anywhere; break-inside: avoid }
 
 @container (width > 32rem) {
-  ul { columns: 2 }
+  ul { display: block; columns: 2; font-size: min(7cqi, 5.6vh) }
   li { padding-block: 0.38em }
 }
 

@@ -6,6 +6,8 @@
   gap: 0.3rem;
 }
 
+.long-names { grid-template-columns: repeat(auto-fill, minmax(8.2rem, 1fr)) }
+
 .tick {
   display: flex;
   align-items: center;

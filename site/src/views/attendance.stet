@@ -19,7 +19,7 @@ pub view Attendance() {
         " of {@players.size} · {@keepers.with_noun("keeper", "keepers")}"
       </p>
     </header>
-    <div class="ticks">
+    <div class="ticks" class.long-names={@players.any(player => player.name.char_count() > 8)}>
       for player in @players { <Tick player={player}/> }
     </div>
     <footer class="row">

@@ -39,13 +39,15 @@ fn sentence(transfer: Transfer) -> Text {
 
 view Suggestion(teams: Split, plan: Plan) {
   <div class="suggestion">
-    for swap in plan.swaps key swap.0 {
-      <span class="swap">
-        <Wearer teams={teams} id={swap.0}/>
-        <Icon name={icons.arrow_left_right}/><span class="sr-only">" with "</span>
-        <Wearer teams={teams} id={swap.1}/>
-      </span>
-    }
+    <div class="swaps">
+      for swap in plan.swaps key swap.0 {
+        <span class="swap">
+          <Wearer teams={teams} id={swap.0}/>
+          <Icon name={icons.arrow_left_right}/><span class="sr-only">" with "</span>
+          <Wearer teams={teams} id={swap.1}/>
+        </span>
+      }
+    </div>
     <span class="gain muted">
       "Cuts the gap from {state.judge.gap_percent(teams.seats)}% to {plan.gap_percent}%"
     </span>

@@ -10,7 +10,7 @@
 }
 
 .teams { display: grid; grid-template-columns: minmax(0, 1fr); gap: 1rem }
-section.teams { outline: none }
+section.teams { outline: none; scroll-margin-top: 0.75rem }
 .locks { margin-top: -0.4rem; font-size: 0.875rem; text-align: center }
 
 .waiting {

@@ -18,7 +18,7 @@ pub view MatchScreen() {
   } else {
     <div class="match-day">
       <Attendance/>
-      <section class="teams" aria-label="Teams" tabindex="-1">
+      <section id="teams" class="teams" aria-label="Teams" tabindex="-1">
         match state.day.teams() {
           some(teams) if state.day.is_playing() => <Playing teams={teams}/>
           some(teams) => <Choosing teams={teams}/>
@@ -46,10 +46,16 @@ view Gathering() {
         "Tick at least {state.club.team_count} players"
       }
     </p>
-    <button class="deal" disabled={not state.day.can_deal()} on.click={state.deal()}>
+    <button class="deal" disabled={not state.day.can_deal()} on.click={first_deal()}>
       <Icon name={icons.shuffle}/>"Deal teams"
     </button>
   </div>
+}
+
+// On a narrow screen the teams are below the list of names, and would be dealt out of sight.
+fn first_deal() {
+  state.deal()
+  if Window.matches_media("(width < 62rem)") { Window.scroll_to("teams") }
 }
 
 // The sizes that the teams will have, as in "11 v 10".

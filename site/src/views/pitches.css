@@ -6,6 +6,7 @@
 
 @media (width >= 40rem) {
   .of-3 { grid-template-columns: repeat(3, minmax(0, 1fr)) }
+  .of-4 { grid-template-columns: repeat(4, minmax(0, 1fr)) }
 }
 
 /* The pitches share their rows, so a line that wraps on one stays level with the rest. */

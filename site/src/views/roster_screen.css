@@ -1,4 +1,4 @@
-.player { font-weight: 650; white-space: normal }
+.player { font-weight: 650; white-space: normal; overflow-wrap: break-word }
 
 .rating { display: inline-flex; align-items: center; gap: 0.4rem }
 .track { width: 6rem; height: 0.45rem; border-radius: 1rem; background: var(--muted) }
@@ -6,7 +6,8 @@
 .figure { min-width: 1.3rem }
 
 @media (width < 40rem) {
-  .panel { padding-inline: 0.4rem }
-  .players :global(:is(th, td)) { padding-inline: 0.25rem }
+  .players :global(:is(th, td):not(:first-child, :last-child)) { padding-inline: 0.2rem }
+  .panel { padding-inline: 0.7rem }
+  .badge { margin: 0 }
   .players :global(th) { font-size: 0.72rem }
 }

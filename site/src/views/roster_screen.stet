@@ -1,6 +1,6 @@
 // The roster, which is the only screen that lists each player's ratings.
 import icons { Icon }
-import extra/data_table { DataTable }
+import extra/data_table { DataTable, Query }
 import ../rules/player { Player, Position, Rating, Skill, max_rating }
 import ../state
 import ./backups { Backups }
@@ -15,7 +15,9 @@ pub view RosterScreen() {
     <header class="title-bar">
       <hgroup>
         <h1>"Roster"</h1>
-        <p>"Ratings go from 1 to {max_rating}, and are for your eyes only."</p>
+        <p>
+          "Ratings go from 1 to {max_rating}, and are for your eyes only. Tap a player to change theirs."
+        </p>
       </hgroup>
       <div class="row">
         <button on.click={@is_pasting = true}>
@@ -45,13 +47,15 @@ pub view RosterScreen() {
 
 view PlayerTable() {
   var edited_id: Int? = none
+  var query = Query { page_size: 100 }
   live columns = table_columns()
   live table = data_table.table(
     state.club.roster.players,
     player => "{player.id}",
     @columns,
+    query: @query,
     default_sort: "name",
-    is_paged: false,
+    on.query: @query = value,
   )
 
   <DataTable table={@table} label="Players" cards={false} class="players">

@@ -1,5 +1,4 @@
 .token {
-  --jersey-size: clamp(2.1rem, 5vw, 3rem);
   display: grid;
   justify-items: center;
   align-content: start;
@@ -7,7 +6,18 @@
   margin: 0;
 }
 
-.shirt { position: relative; display: flex; width: auto; padding: 0; background: none; transition: scale 120ms }
+.shirt {
+  --jersey-size: clamp(2.3rem, 5vw, 3rem);
+  position: relative;
+  display: flex;
+  width: auto;
+  padding: 0;
+  background: none;
+  transition: scale 120ms;
+}
+
+/* The menu opens over the grass, where a white edge suits a shirt, but isn't green itself. */
+.token :global(.floating-panel) { --jersey-edge: initial; --jersey-size: 1.15em }
 
 .padlock {
   position: absolute;

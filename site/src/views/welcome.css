@@ -3,14 +3,14 @@
   grid-template-columns: repeat(auto-fit, minmax(min(100%, 24rem), 1fr));
   gap: clamp(1.5rem, 5vw, 3.5rem);
   align-items: center;
-  max-width: 68rem;
+  width: min(100%, 68rem);
   margin: clamp(0rem, 5vw - 1rem, 4rem) auto;
 }
 
 .stack { --gap: 1.25rem }
 h1 { font-size: clamp(2.1rem, 4.5vw, 3.4rem); line-height: 1.05; letter-spacing: -0.03em }
 .lead { font-size: 1.15rem; color: var(--muted-foreground) }
-.row > * { height: 2.9rem; padding-inline: 1.25rem; font-weight: 650 }
+.row > * { flex-grow: 1; height: 2.9rem; padding-inline: 1.25rem; font-weight: 650 }
 
 .picture {
   --jersey-size: clamp(2rem, 4vw, 3.2rem);
