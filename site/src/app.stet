@@ -2,6 +2,7 @@
 import calls { CallError }
 import icons { Icon }
 import router
+import site
 import widgets/dialog
 import widgets/shortcuts
 import widgets/toasts
@@ -12,6 +13,9 @@ import ./views/backups { SampleNote }
 import ./views/history_screen { HistoryScreen }
 import ./views/match_screen { MatchScreen }
 import ./views/roster_screen { RosterScreen }
+
+// There's often no signal at a pitch.
+const config = site.Config { offline: site.Offline { files: ["icon.svg"] } }
 
 type Command = undo | redo
 
