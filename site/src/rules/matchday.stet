@@ -92,6 +92,7 @@ fn first_split(club: Club, earlier: [Seat]) -> Split {
 // Takes any change to the club, such as a tick or a new rating, and brings the teams into line.
 pub fn Matchday.set_club(edit self, take club: Club, edit rng: Rng) {
   claim identical(@club, old club)
+  claim @offers.is_empty() == ((old @offers).is_empty() or not has_enough_players(@club))
 
   self = match @teams() {
     some(teams) if has_enough_players(club) => if club.team_count == teams.team_count {
