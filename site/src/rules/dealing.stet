@@ -72,6 +72,7 @@ fn scattered(base: Split, edit rng: Rng) -> Split {
     placed.push(draft[at])
   }
 
+  // `base` honors these locks, so mending has no cause to release one.
   prove forcing.is_alternative(base.seats, draft, base.team_count)
   Split.from_draft(draft, base.team_count, _ => 0)
 }

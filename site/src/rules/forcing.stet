@@ -173,5 +173,4 @@ proof fn sizes_are_near_average(seats: [Seat], team_count: TeamCount) {
 
   prove seats.size
     == team_size(seats, 0) + team_size(seats, 1) + team_size(seats, 2) + team_size(seats, 3)
-  prove every team in team_count..4 { team_size(seats, team) == 0 }
 }

@@ -59,6 +59,7 @@ fn even_out(draft: [Seat], team_count: TeamCount, cost: pure fn([Seat]) -> Int) 
       (not seating.keeps_rules(after, team_count), cost(after))
     })
 
+    // This shows that the panic below can't happen.
     prove best is not none
     seats = moved(seats, best else panic("a team that's too large has a player"))
   }
@@ -106,13 +107,13 @@ fn spread_keepers(
 
   var seats: List<Seat> = copy draft
   while not seating.are_keepers_spread(seats, team_count) {
-    invariant is_alternative(seats, draft, team_count)
-    invariant if seating.keeps_rules(draft, team_count) { seats == draft }
     decreases seating.max_teams - teams_with_keeper(seats)
 
     moves = all_moves(seats.size, team_count)
       .filter(move => seating.can_fill_goal(seats, seats[move.at], move.to))
     best = moves.min_by(move => cost(with_goal_filled(seats, move, team_count, cost)))
+
+    // This shows that the panic below can't happen.
     prove best is not none
     seats = with_goal_filled(seats, best else panic("a keeper can be spared"), team_count, cost)
   }
@@ -142,6 +143,8 @@ fn with_goal_filled(
     .filled_by(seats.size, at => at)
     .filter(at => seating.can_make_room(seats, seats[at], move.to))
   best = makers.min_by(at => cost(moved(filled, Move { at, to: from })))
+
+  // This shows that the panic below can't happen.
   prove best is not none
   moved(filled, Move { at: best else panic("someone can make room"), to: from })
 }

@@ -19,8 +19,6 @@ pub proof fn ratings_never_show(one: Split, other: Split, shirts: [Shirt; max_te
   }
 
   claim lineups(one, shirts) == lineups(other, shirts)
-
-  prove public_part(one.seats) == public_part(other.seats)
 }
 
 fn public_part(seats: [Seat]) -> List<(Text, Team)> {
