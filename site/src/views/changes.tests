@@ -16,6 +16,7 @@ test "a latecomer joins the weaker team, and a swap does what it promises" {
 
   tab.click("Lock Gil")
   expect tab.texts(css(".swap .who")) == ["Di", "Cy"]
+  expect tab.texts(css(".changes .shirt-blue")) == ["Gil joins Blue", "Cy"]
   expect tab.texts(css(".gain")) == ["Cuts the gap from 37% to 25%"]
   tab.click("Make one swap")
   expect news_on(tab) == ["Gil joins Blue", "Di moves to Blue", "Cy moves to Red"]

@@ -1,6 +1,6 @@
 import test_tabs { css, open_tab, wait }
 import ../rules/fixtures { game_of }
-import ../visits { open_club, open_teams, small_club }
+import ../visits { open_club, open_sample, open_teams, small_club }
 
 with test_tabs
 
@@ -39,4 +39,12 @@ test "regular pairs are listed, and each split says how many it parts" {
   tab.click("Deal teams")
   expect tab.texts(css(".parted"))[..2]
     == ["Parts 2 of 2 regular pairs", "Parts 1 of 2 regular pairs"]
+}
+
+test "the newest game comes first, and Forget takes only its own" {
+  tab = open_sample()
+  for step in ["Deal teams", "Play these teams", "Finish game", "History"] { tab.click(step) }
+  tab.click("Forget the game of Feb 15, 2027")
+  days = ["March 1", "February 22", "February 8", "February 1", "January 25"]
+  expect tab.texts(css(".game h2")) == days.map(day => "Monday, {day}, 2027")
 }

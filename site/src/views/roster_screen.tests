@@ -13,10 +13,12 @@ test "a new player is listed in order, with their ratings" {
   tab.type("Name", " Abe ")
   tab.click(role(:button, "Defender"))
   tab.type(slider("Attack"), "2")
+  tab.type(slider("Defense"), "7")
   tab.type(slider("Stamina"), "10")
   tab.click("Save")
   expect listed(tab) == "Abe Ann Bo Cy Di Ed Fay Gil"
-  expect tab.texts(css(".figure"))[..6] == ["2", "5", "10", "10", "3", "9"]
+  expect tab.texts(css(".figure"))[..6] == ["2", "7", "10", "10", "3", "9"]
+  expect tab.count(css(".fill[style*='100%']")) == 3  // Abe, Ann and Gil each have a 10.
   expect tab.texts(css(".badge .wide-only"))[..2] == ["Defender", "Forward"]
 }
 
