@@ -51,6 +51,14 @@ li { margin: 0; padding-block: 0.22em; line-height: 1.1; overflow-wrap: anywhere
   li { padding-block: 0.38em }
 }
 
+/* On a phone, three or four teams fit on one screen only as bands. */
+@media (width < 44rem) {
+  .of-3, .of-4 { grid-template-columns: minmax(0, 1fr) }
+  .of-3 h2, .of-4 h2 { font-size: 1.6rem }
+  .of-3 ul, .of-4 ul { grid-template-columns: repeat(3, auto); column-gap: 0.6rem; font-size: 1.3rem }
+  .of-3 li, .of-4 li { max-width: 7em }
+}
+
 @media print {
   .display { min-height: 0; background: none }
   header { display: none }

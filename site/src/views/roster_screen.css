@@ -8,6 +8,8 @@
 @media (width < 40rem) {
   .players :global(:is(th, td):not(:first-child, :last-child)) { padding-inline: 0.2rem }
   .panel { padding-inline: 0.7rem }
+  .player { font-size: 0.85rem }
+  .players :global(th button) { gap: 0; margin-inline: 0; padding-inline: 0 }
   .badge { margin: 0 }
   .players :global(th) { font-size: 0.72rem }
 }
