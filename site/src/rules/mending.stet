@@ -146,7 +146,12 @@ fn with_goal_filled(
 
   // This shows that the panic below can't happen.
   prove best is not none
-  moved(filled, Move { at: best else panic("someone can make room"), to: from })
+  maker = best else panic("someone can make room")
+
+  // The prover takes a minute to find these for itself.
+  prove 0 <= maker < seats.size and seating.can_make_room(seats, seats[maker], move.to)
+  prove filled[maker] == seats[maker] and seats[maker].team < team_count and from < team_count
+  moved(filled, Move { at: maker, to: from })
 }
 
 fn all_moves(seat_count: Size, team_count: TeamCount) -> List<Move> {
