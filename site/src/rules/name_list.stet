@@ -5,11 +5,15 @@ import ./roster { Roster }
 
 const digits = ascii_set("0123456789")
 
-pub data Reading {
-  players: List<Player> = [],
-  repeated: List<Text> = [],
-  unclear_lines: List<Text> = [],
+pub type Reading {
+  pub readonly players: List<Player> = [],
+  pub readonly repeated: List<Text> = [],
+  pub readonly unclear_lines: List<Text> = [],
 }
+  // The display shows names whole, so none of them may hold a rating.
+  claim every player in @players {
+    every byte in player.name.bytes { not ('0' <= byte <= '9') }
+  }
 
 // Names that are on the roster already, or earlier in the list, are `repeated`.
 pub fn read_list(text: Str, roster: Roster) -> Reading {
