@@ -47,8 +47,8 @@ fn read_line(line: Str) -> List<Player>? {
     .map(cell => Text(unicode.trim(cell)))
     .filter(cell => not cell.is_empty())
   if cells.is_empty() { return [] }
-  if is_number(cells[0]) { return none }
-  if cells[1..].all(cell => position_named(cell) is none and not is_number(cell)) {
+  if has_digit(cells[0]) { return none }
+  if cells[1..].all(cell => position_named(cell) is none and not has_digit(cell)) {
     return cells.map(name => Player { id: 0, name })
   }
 
@@ -89,6 +89,6 @@ fn position_named(cell: Str) -> Position? {
   }
 }
 
-fn is_number(cell: Str) -> Bool { cell.to_float() is not none }
+fn has_digit(cell: Str) -> Bool { cell.bytes.any(byte => digits.has(byte)) }
 
 fn rating_in(cell: Str) -> Rating? { Rating.of(try cell.to_int()) }

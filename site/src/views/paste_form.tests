@@ -15,3 +15,12 @@ test "a line with a digit in its name is quoted and refused" {
   tab = open_list(line)
   expect tab.has_text(css("form"), "“{line}”") and tab.is_disabled("Add 0 players")
 }
+
+test "a name with a digit can still be typed, and outlasts a reload" {
+  tab = open_tab("/roster")
+  tab.click("Add player")
+  tab.type("Name", "Sam 2")
+  tab.click("Save")
+  tab.reload()
+  expect tab.texts(css(".player")) == ["Sam 2"]
+}
