@@ -17,6 +17,15 @@ pub type Reading {
 
 // Names that are on the roster already, or earlier in the list, are `repeated`.
 pub fn read_list(text: Str, roster: Roster) -> Reading {
+  // Each line that isn't blank comes to just one thing: a player, a repeat or a refusal.
+  spec filled_lines = text.lines().count(line => not cells_in(line).is_empty())
+  claim result.players.size + result.repeated.size + result.unclear_lines.size == filled_lines
+
+  // Nobody is made up from the later cells of a line.
+  claim every player in result.players {
+    any line in text.lines() { cells_in(line).first() == player.name }
+  }
+
   var reading = Reading {}
   var known = Set.of(roster.players.map(player => unicode.name_key(player.name)))
   for line in text.lines() {
@@ -37,15 +46,9 @@ pub fn read_list(text: Str, roster: Roster) -> Reading {
   reading
 }
 
-// A line has commas or tabs between its cells. It's either just names, or one name with a position,
-// three ratings or both.
+// A line is either just names, or one name with a position, three ratings or both.
 fn read_line(line: Str) -> List<Player>? {
-  cells = without_bullet(line)
-    .replace("\t", ",")
-    .split(',')
-    .list()
-    .map(cell => Text(unicode.trim(cell)))
-    .filter(cell => not cell.is_empty())
+  cells = cells_in(line)
   if cells.is_empty() { return [] }
   if has_digit(cells[0]) { return none }
   if cells[1..].all(cell => position_named(cell) is none and not has_digit(cell)) {
@@ -66,6 +69,16 @@ fn read_line(line: Str) -> List<Player>? {
     ]
     else => none
   }
+}
+
+// A line has commas or tabs between its cells. Empty ones don't count, so a blank line has none.
+fn cells_in(line: Str) -> List<Text> {
+  without_bullet(line)
+    .replace("\t", ",")
+    .split(',')
+    .list()
+    .map(cell => Text(unicode.trim(cell)))
+    .filter(cell => not cell.is_empty())
 }
 
 // A sign-up list often has "1." or "-" before each name.
