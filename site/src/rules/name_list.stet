@@ -29,44 +29,38 @@ pub fn read_list(text: Str, roster: Roster) -> Reading {
   var reading = Reading {}
   var known = Set.of(roster.players.map(player => unicode.name_key(player.name)))
   for line in text.lines() {
-    players = read_line(line) else {
+    cells = cells_in(line)
+    if cells.is_empty() { continue }
+    player = read_player(cells[0], cells[1..]) else {
       reading.unclear_lines.push(line)
       continue
     }
 
-    for player in players {
-      if known.add(unicode.name_key(player.name)) {
-        reading.players.push(player)
-      } else {
-        reading.repeated.push(player.name)
-      }
+    if known.add(unicode.name_key(player.name)) {
+      reading.players.push(player)
+    } else {
+      reading.repeated.push(player.name)
     }
   }
 
   reading
 }
 
-// A line is either just names, or one name with a position, three ratings or both.
-fn read_line(line: Str) -> List<Player>? {
-  cells = cells_in(line)
-  if cells.is_empty() { return [] }
-  if has_digit(cells[0]) { return none }
-  if cells[1..].all(cell => position_named(cell) is none and not has_digit(cell)) {
-    return cells.map(name => Player { id: 0, name })
-  }
+// A name may be followed by a position, three ratings or both.
+fn read_player(name: Str, details: [Text]) -> Player? {
+  if has_digit(name) { return none }
+  if details.is_empty() { return Player { id: 0, name } }
 
-  position = position_named(cells[1])
-  player = Player { id: 0, name: cells[0], position: position else :midfielder }
-  match cells[if position is none { 1 } else { 2 }..] {
-    [] => [player]
-    [attack, defense, stamina] => [
-      Player {
-        ..player,
-        attack: try rating_in(attack),
-        defense: try rating_in(defense),
-        stamina: try rating_in(stamina),
-      },
-    ]
+  position = position_named(details[0])
+  player = Player { id: 0, name, position: position else :midfielder }
+  match details[if position is none { 0 } else { 1 }..] {
+    [] => player
+    [attack, defense, stamina] => Player {
+      ..player,
+      attack: try rating_in(attack),
+      defense: try rating_in(defense),
+      stamina: try rating_in(stamina),
+    }
     else => none
   }
 }

@@ -1,9 +1,11 @@
 fn names_in(text: Str) -> List<Text> {
-  read_list(text, Roster()).players.map(player => player.name)
+  reading = read_list(text, Roster())
+  expect reading.unclear_lines.is_empty()
+  reading.players.map(player => player.name)
 }
 
-test "names may be numbered, on lines of their own, or between commas" {
-  expect names_in("1. Ann\r\n2) Bo B.\n\n- Mary-Jo\n• Nan, Ed ,\n12.")
+test "list markers, blank lines and empty cells are passed over" {
+  expect names_in("1. Ann\r\n2) Bo B.\n\n- Mary-Jo\n• Nan\n, Ed ,\n\t,\n12.")
     == ["Ann", "Bo B.", "Mary-Jo", "Nan", "Ed"]
 }
 
