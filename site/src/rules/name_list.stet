@@ -5,10 +5,13 @@ import ./roster { Roster }
 
 const digits = ascii_set("0123456789")
 
+pub type Problem = digit_in_name | unknown_cell(Text) | wrong_count_or_order
+pub data Refusal { line: Text, problem: Problem }
+
 pub type Reading {
   pub readonly players: List<Player> = [],
   pub readonly repeated: List<Text> = [],
-  pub readonly unclear_lines: List<Text> = [],
+  pub readonly refusals: List<Refusal> = [],
 }
   // The display shows names whole, so none of them may hold a rating.
   claim every player in @players {
@@ -19,7 +22,7 @@ pub type Reading {
 pub fn read_list(text: Str, roster: Roster) -> Reading {
   // Each line that isn't blank comes to just one thing: a player, a repeat or a refusal.
   spec filled_lines = text.lines().count(line => not cells_in(line).is_empty())
-  claim result.players.size + result.repeated.size + result.unclear_lines.size == filled_lines
+  claim result.players.size + result.repeated.size + result.refusals.size == filled_lines
 
   // Nobody is made up from the later cells of a line.
   claim every player in result.players {
@@ -31,8 +34,8 @@ pub fn read_list(text: Str, roster: Roster) -> Reading {
   for line in text.lines() {
     cells = cells_in(line)
     if cells.is_empty() { continue }
-    player = read_player(cells[0], cells[1..]) else {
-      reading.unclear_lines.push(line)
+    player = read_player(cells[0], cells[1..]) catch problem {
+      reading.refusals.push(Refusal { line, problem })
       continue
     }
 
@@ -47,21 +50,18 @@ pub fn read_list(text: Str, roster: Roster) -> Reading {
 }
 
 // A name may be followed by a position, three ratings or both.
-fn read_player(name: Str, details: [Text]) -> Player? {
-  if has_digit(name) { return none }
-  if details.is_empty() { return Player { id: 0, name } }
+fn read_player(name: Str, details: [Text]) -> Player {
+  if has_digit(name) { fail Problem.digit_in_name }
+  for cell in details {
+    if position_named(cell) is none and rating_in(cell) is none { fail Problem.unknown_cell(cell) }
+  }
 
-  position = position_named(details[0])
+  position = if details.first() is some(cell) { position_named(cell) } else { none }
   player = Player { id: 0, name, position: position else :midfielder }
-  match details[if position is none { 0 } else { 1 }..] {
+  match details[if position is none { 0 } else { 1 }..].map(cell => rating_in(cell)) {
     [] => player
-    [attack, defense, stamina] => Player {
-      ..player,
-      attack: try rating_in(attack),
-      defense: try rating_in(defense),
-      stamina: try rating_in(stamina),
-    }
-    else => none
+    [some(attack), some(defense), some(stamina)] => Player { ..player, attack, defense, stamina }
+    else => fail Problem.wrong_count_or_order
   }
 }
 

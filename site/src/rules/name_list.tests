@@ -1,6 +1,6 @@
 fn names_in(text: Str) -> List<Text> {
   reading = read_list(text, Roster())
-  expect reading.unclear_lines.is_empty()
+  expect reading.refusals.is_empty()
   reading.players.map(player => player.name)
 }
 
@@ -17,9 +17,23 @@ test "a position and ratings may follow a name" {
   ]
 }
 
-test "a line that could be misread is set aside" {
-  line = each("Ann, 7", "Ann, GK, 1, 2, 11", "Ann, 1, 2.5, 3", "Ann, wing, 1, 2, 3", "7")
-  expect read_list(line, Roster()) == Reading { unclear_lines: [line] }
+test "any other line is refused, with what's wrong" {
+  (line, problem) = each(
+    ("7", Problem.digit_in_name),
+    ("1. 2. Ann", Problem.digit_in_name),
+    ("8-3-6 Ann", Problem.digit_in_name),
+    ("Ann, GK, 1, 2, 11", Problem.unknown_cell("11")),
+    ("Ann, 0, 2, 3", Problem.unknown_cell("0")),
+    ("Ann, 1, 2.5, 3", Problem.unknown_cell("2.5")),
+    ("Ann, wing, 1, 2, 3", Problem.unknown_cell("wing")),
+    ("Ann, GK, 1, 2, 3, Bo", Problem.unknown_cell("Bo")),
+    ("Ann, 7", Problem.wrong_count_or_order),
+    ("Ann, 1, 2, 3, 4", Problem.wrong_count_or_order),
+    ("Ann, 1, 2, 3, GK", Problem.wrong_count_or_order),
+    ("Ann, GK, def", Problem.wrong_count_or_order),
+  )
+
+  expect read_list(line, Roster()) == Reading { refusals: [Refusal { line, problem }] }
 }
 
 test "the roster takes whoever is read" (text: Text) {

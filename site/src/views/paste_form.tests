@@ -13,7 +13,7 @@ fn open_list(text: Str) -> BrowserTab {
 test "a line with a digit in its name is quoted and refused" {
   line = each("Ann 8 3 6", "Bo, fwd 8 3 6", "Cy;def;2;9;5", "Di, 8/3/6", "Ed 7, keeper", "Sam 2")
   tab = open_list(line)
-  expect tab.has_text(css("form"), "“{line}”") and tab.is_disabled("Add 0 players")
+  expect tab.has_text(css(".refusal"), "“{line}”") and tab.is_disabled("Add 0 players")
 }
 
 test "a name with a digit can still be typed, and outlasts a reload" {
@@ -28,17 +28,40 @@ test "a name with a digit can still be typed, and outlasts a reload" {
 test "a line with an unknown position or several names is quoted and refused" {
   line = each("Bo, winger", "Ann, Bo, Cy")
   tab = open_list(line)
-  expect tab.has_text(css("form"), "“{line}”") and tab.is_disabled("Add 0 players")
+  expect tab.has_text(css(".refusal"), "“{line}”") and tab.is_disabled("Add 0 players")
 }
 
 test "nobody is added from a spreadsheet until its heading row is deleted" {
   row = "Ann\tForward\t8\t3\t6"
   tab = open_list("Name\tPosition\tAttack\tDefense\tStamina\n{row}")
-  expect tab.has_text(css("form"), "“Name Position Attack Defense Stamina”")
+  expect tab.has_text(css(".refusal"), "“Name Position Attack Defense Stamina”")
   expect tab.is_disabled("Add 1 player")
   for keys in ["enter", "ctrl+enter", "meta+enter"] { tab.press_in("One to a line", keys) }
   expect tab.count(css(".player")) == 0
   tab.type("One to a line", row)
   tab.click("Add 1 player")
   expect tab.texts(css(".player, .badge .wide-only, .figure")).join(" ") == "Ann Forward 8 3 6"
+}
+
+test "the first refused line is quoted, with what's wrong and a good line" {
+  (line, problem) = each(
+    ("2. Ann 8 3 6", "A pasted name can't have a digit, and ratings need commas."),
+    ("Bo, winger", "“winger” is neither a known position nor a rating from 1 to 10."),
+    ("Di, 8, 3", "A name takes at most one position, and then three ratings or none."),
+  )
+
+  tab = open_list("Fay\n{line}\nEd 7")
+  expect tab.texts(css(".refusal")) == [
+    "“{line}” can't be added. {problem} A good line has one player, like “Cy, forward, 8, 3, 6”.",
+  ]
+  expect tab.has_text(css("form small"), "with commas or tabs between them all")
+  tab.type("One to a line", good_line)
+  expect tab.count(css(".refusal")) == 0 and not tab.is_disabled("Add 1 player")
+}
+
+test "a long refused line fits a phone" {
+  tab = open_list("Maximiliana;Featherstonehaugh;midfielder;10;10;10;maximiliana@example.com")
+  tab.resize(360, 740)
+  expect not tab.overflows_horizontally(css(".refusal"))
+  expect not tab.overflows_horizontally(css("form"))
 }

@@ -71,7 +71,8 @@ test "a new club starts from a pasted list" {
   tab.click("Add my own players")
   tab.click("Paste a list")
   tab.type("One to a line", "Cy\nAnn, fwd, 9, 2")
-  expect tab.is_disabled("Add 1 player") and tab.screen().contains("“Ann, fwd, 9, 2” needs")
+  expect tab.is_disabled("Add 1 player")
+    and tab.screen().contains("“Ann, fwd, 9, 2” can't be added")
   tab.type("One to a line", "Cy\nAnn, fwd, 9, 2, 7\nCY")
   expect tab.is_visible("Already listed: CY.")
   tab.click("Add 2 players")

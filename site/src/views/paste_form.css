@@ -1,0 +1,1 @@
+.refusal { overflow-wrap: anywhere }
