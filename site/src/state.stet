@@ -8,6 +8,7 @@ import extra/undo { History }
 import widgets/toasts
 import ./rules/club { Club }
 import ./rules/matchday { Kickoff, Matchday }
+import ./rules/name_list { Reading }
 import ./rules/player { Player }
 import ./rules/poster
 import ./rules/sample
@@ -117,8 +118,8 @@ pub fn start_afresh() { replace_all(Matchday(Club {})) }
 
 pub fn add_player(player: Player) { change_club(it => it.roster.add(player)) }
 
-pub fn add_players(players: [Player]) {
-  change_club(it => for player in players { it.roster.add(player) }) catch _ {
+pub fn add_list(reading: Reading) {
+  change_club(it => reading.add_to(edit it.roster)) catch _ {
     toasts.show("Nobody was added, since the roster has just changed in another tab.", kind: :error)
   }
 }

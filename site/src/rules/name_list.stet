@@ -14,9 +14,11 @@ pub type Reading {
   pub readonly refusals: List<Refusal> = [],
 }
   // The display shows names whole, so none of them may hold a rating.
-  claim every player in @players {
-    every byte in player.name.bytes { not ('0' <= byte <= '9') }
-  }
+  claim every player in @players { is_free_of_digits(player.name) }
+
+spec fn is_free_of_digits(name: Str) -> Bool {
+  every byte in name.bytes { not ('0' <= byte <= '9') }
+}
 
 // Names that are on the roster already, or earlier in the list, are `repeated`.
 pub fn read_list(text: Str, roster: Roster) -> Reading {
@@ -47,6 +49,22 @@ pub fn read_list(text: Str, roster: Roster) -> Reading {
   }
 
   reading
+}
+
+// Fails if the roster has gained one of the names since the list was read.
+pub fn Reading.add_to(self, edit roster: Roster) {
+  // A list with a refused line changes nothing.
+  claim if not @refusals.is_empty() { identical(roster, old roster) }
+  claim if @refusals.is_empty() and succeeds {
+    roster.players.size == (old roster).players.size + @players.size
+  }
+
+  claim every at in (old roster).players.size..roster.players.size {
+    is_free_of_digits(roster.players[at].name)
+  }
+
+  if not @refusals.is_empty() { return }
+  for player in @players { roster.add(player) }
 }
 
 // A name may be followed by a position, three ratings or both.

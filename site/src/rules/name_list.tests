@@ -40,3 +40,11 @@ test "the roster takes whoever is read" (text: Text) {
   var roster = Roster()
   for player in read_list(text, Roster()).players { roster.add(player) }
 }
+
+test "one refused line keeps the good ones out too" {
+  var roster = Roster()
+  read_list("Ann\nBo, winger\nCy", roster).add_to(edit roster)
+  expect roster == Roster()
+  read_list("Ann\nCy", roster).add_to(edit roster)
+  expect roster.players.map(player => player.name) == ["Ann", "Cy"]
+}

@@ -15,7 +15,7 @@ pub view PasteDialog(on.close) {
   <dialog.AlertDialog aria-label="Paste a list of players" on.close={on.close()}>
     <form
       on.submit={
-        state.add_players(copy @reading.players)
+        state.add_list(copy @reading)
         on.close()
       }
     >
