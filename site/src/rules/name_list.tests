@@ -48,3 +48,26 @@ test "one refused line keeps the good ones out too" {
   read_list("Ann\nCy", roster).add_to(edit roster)
   expect roster.players.map(player => player.name) == ["Ann", "Cy"]
 }
+
+test "every form of a good line is read as its player" (
+  position: Position?,
+  ratings: (Rating, Rating, Rating)?,
+) {
+  var player = Player { id: 0, name: "Zoë O'Neil-Li (GK)" }
+  var cells: List<Text> = [player.name]
+  if position is some(named) {
+    player.position = named
+    cells.push(named.label)
+  }
+
+  if ratings is some((attack, defense, stamina)) {
+    player = Player { ..player, attack, defense, stamina }
+    cells.extend(["{attack}", "{defense}", "{stamina}"])
+  }
+
+  for marker in ["", "10. ", "2)", " - ", "•\t"] {
+    for gap in [",", " , ", "\t", ",\t,"] {
+      expect read_list("{marker}{cells.join(gap)}", Roster()) == Reading { players: [player] }
+    }
+  }
+}

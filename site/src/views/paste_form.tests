@@ -65,3 +65,22 @@ test "a long refused line fits a phone" {
   expect not tab.overflows_horizontally(css(".refusal"))
   expect not tab.overflows_horizontally(css("form"))
 }
+
+test "a list's ratings reach the roster, and only its names reach the display" {
+  tab = open_list("1. Ann\n2) Bo, GK\n\n- Mary Jo O'Neil, fwd, 8, 3, 6\n10. Di, 4, 9, 10")
+  tab.click("Add 4 players")
+  names: List<Text> = ["Ann", "Bo", "Di", "Mary Jo O'Neil"]
+  expect tab.texts(css(".player")) == names
+  expect tab.texts(css(".badge .wide-only")) == ["Midfielder", "Keeper", "Midfielder", "Forward"]
+  expect tab.texts(css(".figure")).join(" ") == "5 5 5 5 5 5 4 9 10 8 3 6"
+  for step in ["Match day", "Tick all", "Deal teams", "Play these teams", "Show everyone"] {
+    tab.click(step)
+  }
+
+  expect tab.texts(css(".lineup li")).sorted() == names
+  tab.click("Copy for the group chat")
+  message = tab.copied() else panic("nothing was copied")
+  for shown in [tab.texts(css(".display"))[0], message] {
+    expect names.all(name => shown.contains(name)) and not shown.bytes.any(byte => byte.is_digit())
+  }
+}
