@@ -1,0 +1,55 @@
+import test_tabs { css, open_tab }
+import ./visits { names_on, open_club, open_teams, small_club }
+
+with test_tabs
+
+const unsaved = "Your changes couldn't be saved on this device."
+
+test "with the storage full, the page says so, and the game goes on" {
+  tab = open_teams(red: ["Di", "Ann"], blue: ["Bo"])
+  tab.set_storage_full(true)
+  tab.click("Play these teams")
+  tab.click("Cy")
+  expect tab.is_visible(unsaved)
+  tab.click("Show everyone")
+  expect tab.texts(css(".shirt-red li")) == ["Ann", "Di"]
+  expect tab.texts(css(".shirt-blue li")) == ["Bo", "Cy"]
+}
+
+test "a save that fails leaves what was saved before" {
+  tab = open_teams(red: ["Di", "Ann"], blue: ["Bo"])
+  tab.click("Play these teams")
+  before = tab.stored(:local, "matchday")
+  tab.set_storage_full(true)
+  tab.click(each("Cy", "Finish game"))
+  expect tab.is_visible(unsaved) and tab.stored(:local, "matchday") == before
+  tab.reload()
+  expect tab.is_visible("Game on") and names_on(tab, "blue") == ["Bo"]
+}
+
+test "once there's room again, the next change saves those that were missed" {
+  tab = open_teams(red: ["Di", "Ann"], blue: ["Bo"])
+  tab.click("Play these teams")
+  wall = open_tab("/display")
+  tab.set_storage_full(true)
+  tab.click("Cy")
+  expect tab.is_visible(unsaved) and wall.texts(css(".shirt-blue li")) == ["Bo"]
+  tab.set_storage_full(false)
+  tab.click("Lock Di")
+  expect not tab.is_visible(unsaved) and wall.texts(css(".shirt-blue li")) == ["Bo", "Cy"]
+  tab.reload()
+  expect names_on(tab, "blue") == ["Bo", "Cy"] and tab.texts(css(".locked .name")) == ["Di"]
+}
+
+test "a backup has the changes that couldn't be saved" {
+  tab = open_club(small_club())
+  tab.set_storage_full(true)
+  for step in ["Gil", "Roster", "Save a backup"] { tab.click(step) }
+  expect tab.is_visible(unsaved)
+
+  phone = open_tab("/roster", browser: "phone")
+  phone.add_file("club.json", "application/json", tab.downloads()[0].text().bytes)
+  phone.type(css("input[type=file]"), "club.json")
+  for step in ["Replace", "Match day"] { phone.click(step) }
+  expect phone.texts(css(".turnout")) == ["7 of 7 · 2 keepers"]
+}
