@@ -1,6 +1,6 @@
 import ./fixtures { game_of, rated, sketch, split_of }
 import ./history { Game }
-import ./player { Player, Position, Rating }
+import ./player { Player, Position, Rating, Skill }
 import ./sample
 import ./seating { TeamCount }
 import ./strength
@@ -30,6 +30,61 @@ test "twenty-odd players get three close and different splits" {
       position => strength.spread(teams, team => team.head_count(position)) <= 1
     )
   }
+}
+
+// Whether the weakest team is within `percent` of the strongest in each skill. It adds up the
+// ratings itself, so a slip in how the judge measures them can't hide a lopsided split.
+fn is_within(percent: Int, teams: Split) -> Bool {
+  Skill.all.all(skill => {
+    sums = List
+      .filled_by(
+        teams.team_count,
+        team => teams.members(team).sum(seat => seat.player.rating(skill)),
+      )
+      .sorted()
+    100 * sums[0] >= (100 - percent) * sums[sums.size - 1]
+  })
+}
+
+// Smaller teams can't be as close, since one point is 4% of a team of five.
+test "twenty-odd players in three or four teams get three close and different splits" {
+  set_time_limit(120s)
+  (team_count, widest_gap, widest_line) = each((3, 5, 1), (4, 8, 2))
+  count = each(20..=26)
+  offers = offers_for(sample.players()[..count], team_count, seed: each(0..3))
+  expect offers.size == 3
+  for at, offer in offers {
+    expect is_within(widest_gap, offer)
+    expect offers[..at].all(other => 4 * difference.players_moved(offer, other) >= count)
+    for position in Position.all {
+      heads = List
+        .filled_by(
+          team_count,
+          team => offer.members(team).count(seat => seat.player.position == position),
+        )
+        .sorted()
+      expect heads[team_count - 1] - heads[0] <= widest_line
+    }
+  }
+}
+
+fn every_split(players: [Player], team_count: TeamCount) -> List<List<Seat>> {
+  var found = List<List<Seat>>(), seats = players.map(player => Seat { player, team: 0 })
+  for number in 0..team_count.pow(players.size) {
+    for at in 0..seats.size { seats[at].team = number / team_count.pow(at) % team_count }
+    if seating.keeps_rules(seats, team_count) { found.push(seats) }
+  }
+
+  found
+}
+
+test "with eight or nine players, the first offer is the judge's best of all possible splits" {
+  set_time_limit(120s)
+  (count, team_count) = each((8, 2), (9, 2), (8, 3), (9, 3), (8, 4), (9, 4))
+  players = sample.players()[2..2 + count]
+  judge = Judge(players, team_count, :plays, [])
+  costs = every_split(players, team_count).map(seats => judge.cost(seats))
+  expect judge.cost(offers_for(players, team_count)[0].seats) == costs.min()
 }
 
 test "the smaller side gets the better players" {
