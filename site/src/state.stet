@@ -19,7 +19,7 @@ import ./rules/swapping { Swap }
 import ./rules/transfers { Transfer }
 
 // Undoing a step from before another tab's change would erase that tab's work.
-live saved = storage.slot("matchday", Matchday(Club {}), on.outside_change: forget_steps())
+live saved = storage.slot("matchday", Matchday(Club()), on.outside_change: forget_steps())
 var steps = History<Matchday>.new(max_steps: 100)
 
 pub live day = @saved.value
@@ -114,7 +114,7 @@ pub fn replace_all(with_day: Matchday) { change((edit it, _) => it = copy with_d
 
 pub fn load_sample() { replace_all(Matchday(sample.club_on(today()))) }
 
-pub fn start_afresh() { replace_all(Matchday(Club {})) }
+pub fn start_afresh() { replace_all(Matchday(Club())) }
 
 pub fn add_player(player: Player) { change_club(it => it.roster.add(player)) }
 

@@ -19,7 +19,7 @@ pub fn small_club() -> Club {
     Player { id: 6, name: "Gil", position: :midfielder, attack: 6, defense: 5, stamina: 10 },
   ]
 
-  var club = Club {}
+  var club = Club()
   for player in players {
     club.roster.add(Player { ..player, is_present: player.name != "Gil" }) catch _ {
       panic("the names differ")

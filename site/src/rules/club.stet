@@ -9,22 +9,34 @@ import ./shirt { Shirt }
 import ./split { Split }
 import ./strength { ExtraPlayer }
 
-pub data Club {
-  roster: Roster = Roster(),
-  games: List<Game> = [],  // The newest is first.
-  team_count: TeamCount = 2,
-  shirts: [Shirt; max_teams] = [:red, :blue, :yellow, :white],
-  extra_player: ExtraPlayer = :plays,
-  is_sample: Bool = false,
+pub type Club {
+  pub roster: Roster = Roster(),
+  pub games: List<Game> = [],  // The newest is first.
+  pub team_count: TeamCount = 2,
+  pub readonly shirts: [Shirt; max_teams] = [:red, :blue, :yellow, :white],
+  pub extra_player: ExtraPlayer = :plays,
+  pub is_sample: Bool = false,
 }
+  // No two teams share a shirt, even if more teams are added.
+  claim every later in 0..max_teams {
+    every earlier in 0..later { @shirts[earlier] != @shirts[later] }
+  }
 
 pub Club is Json
+
+pub fn Club.new(is_sample: Bool = false) -> Club { Club { is_sample } }
 
 // A judge for splits of the players who are here.
 pub fn Club.judge(self) -> Judge { Judge(@roster.present(), @team_count, @extra_player, @games) }
 
 // If another team has that shirt, the two trade.
 pub fn Club.set_shirt(edit self, team: Team, shirt: Shirt) {
+  spec before = old @shirts
+  claim @shirts[team] == shirt
+  claim every other, worn in before {
+    other == team or @shirts[other] == if worn == shirt { before[team] } else { worn }
+  }
+
   if @shirts.find(shirt) is some(other) { @shirts[other] = @shirts[team] }
   @shirts[team] = shirt
 }

@@ -19,7 +19,7 @@ pub data NoRoom {}
 // There are no offers until the first deal, and after the kickoff there's only the one being
 // played.
 pub type Matchday {
-  pub readonly club: Club = Club {},
+  pub readonly club: Club = Club(),
   pub readonly offers: List<Split> = [],
   pub readonly chosen: Size = 0,
   pub readonly kickoff: Kickoff? = none,

@@ -7,7 +7,7 @@ const noon = Kickoff { at: Moment.epoch() + 12h, day: time.date(Moment.epoch()) 
 
 // The first twelve of the sample's players, of whom the first `present` are here.
 fn dealt_day(present: Size, edit rng: Rng) -> Matchday {
-  var club = Club {}
+  var club = Club()
   for at, player in sample.players()[..12] {
     club.roster.add(Player { ..player, is_present: at < present })
   }

@@ -46,7 +46,7 @@ pub fn players() -> List<Player> {
 }
 
 pub fn club_on(today: time.Date) -> Club {
-  var club = Club { is_sample: true }, rng = random.new(7)
+  var club = Club(is_sample: true), rng = random.new(7)
   for player in players() {
     club.roster.add(Player { ..player, is_present: not away_today.has(player.name) }) catch _ {
       panic("the sample's names all differ")
