@@ -10,7 +10,6 @@ import ./rules/club { Club }
 import ./rules/matchday { Kickoff, Matchday }
 import ./rules/name_list { Reading }
 import ./rules/player { Player }
-import ./rules/poster
 import ./rules/sample
 import ./rules/seating { Team, TeamCount }
 import ./rules/shirt { Shirt }
@@ -25,16 +24,10 @@ var steps = History<Matchday>.new(max_steps: 100)
 pub live day = @saved.value
 pub live club = @day.club
 pub live judge = @club.judge()
+pub live lineups = @day.lineups()
 pub live can_undo = @steps.can_undo()
 pub live can_redo = @steps.can_redo()
 pub live is_unreadable = @saved.is_unreadable
-
-// Splits that are still being chosen from are never shown to the players.
-pub live lineups = if @day.is_playing() and @day.teams() is some(teams) {
-  poster.lineups(teams, @club.shirts)
-} else {
-  []
-}
 
 // Who has joined, left or moved, since the organizer last said that she'd seen it.
 pub var news = List<Transfer>()

@@ -6,6 +6,7 @@ import time
 import ./club { Club }
 import ./dealing
 import ./fitting
+import ./poster { Lineup }
 import ./seating { Seat, Team }
 import ./split { Split }
 import ./swapping { Swap }
@@ -51,6 +52,40 @@ pub fn Matchday.is_playing(self) -> Bool { @kickoff is not none }
 pub fn Matchday.can_deal(self) -> Bool { not @is_playing() and has_enough_players(@club) }
 
 fn has_enough_players(club: Club) -> Bool { club.roster.present().size >= club.team_count }
+
+// What the display is given. Splits that are still being chosen from are never shown.
+pub fn Matchday.lineups(self) -> List<Lineup> {
+  claim if @kickoff is none { result.is_empty() }
+  claim if @kickoff is not none { result == poster.lineups(@offers[@chosen], @club.shirts) }
+
+  if @is_playing() and @teams() is some(teams) { poster.lineups(teams, @club.shirts) } else { [] }
+}
+
+// During a game, each player's name is shown once under their team's shirt, and under no other.
+pub proof fn everyone_is_shown_once(day: Matchday, at: Size) {
+  require day.kickoff is not none, at < day.club.roster.present().size
+
+  spec player = day.club.roster.present()[at]
+  spec seats = day.offers[day.chosen].seats
+  spec shirt = day.club.shirts[seats[at].team]
+  claim seats[at].player == player and day.lineups()[seats[at].team].shirt == shirt
+  claim every lineup in day.lineups() {
+    lineup.names.count_of(player.name) == Int(lineup.shirt == shirt)
+  }
+
+  prove every other, seat in seats { other == at or seat.player.name != player.name }
+  prove every team in 0..day.club.team_count {
+    poster.names_on(seats, team).count_of(player.name) == Int(team == seats[at].team)
+  }
+}
+
+pub proof fn nobody_else_is_shown(day: Matchday) {
+  claim every lineup in day.lineups() {
+    every name in lineup.names {
+      any player in day.club.roster.players { player.is_present and player.name == name }
+    }
+  }
+}
 
 // Replaces the offers with new ones, which have the same locks.
 pub fn Matchday.deal(edit self, edit rng: Rng) {

@@ -12,6 +12,10 @@ pub type Roster { pub readonly players: List<Player> = [], next_id: Int = 0 }
   claim every later, player in @players {
     every earlier in 0..later { @players[earlier].id != player.id }
   }
+  // allow(slow-guard): as above.
+  claim every later, player in @players {
+    every earlier in 0..later { @players[earlier].name != player.name }
+  }
 
 pub Roster is Json
 

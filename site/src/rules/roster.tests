@@ -24,3 +24,9 @@ test "the id of someone who has left isn't given out again" {
   roster.add(Player { id: 0, name: "Cy" })
   expect roster.players.map(player => player.id) == [0, 2]
 }
+
+test "a saved roster that has a name twice isn't loaded" {
+  saved = json.encode(roster_of(["Ann", "Bo"]))
+  expect json.try_decode<Roster>(saved.replace("Bo", "Cy")) == roster_of(["Ann", "Cy"])
+  expect json.try_decode<Roster>(saved.replace("Bo", "Ann")) is none
+}
