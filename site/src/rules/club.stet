@@ -41,7 +41,20 @@ pub fn Club.set_shirt(edit self, team: Team, shirt: Shirt) {
   @shirts[team] = shirt
 }
 
+// Whether the game has each of these teams, in its shirt, with all of its players and no others.
+pub spec fn is_record_of(game: Game, teams: Split, shirts: [Shirt; max_teams]) -> Bool {
+  game.sides.size == teams.team_count and every team, side in game.sides {
+    seats = teams.seats.filter(seat => seat.team == team)
+    side.shirt == shirts[team]
+      and side.members == seats.map(seat => Member { id: seat.player.id, name: seat.player.name })
+  }
+}
+
 pub fn Club.remember(edit self, teams: Split, day: time.Date) {
+  claim identical(self, Club { ..old self, games: @games })
+  claim @games.size > 0 and @games[1..] == old @games
+  claim @games[0].day == day and is_record_of(@games[0], teams, @shirts)
+
   sides = List.filled_by(teams.team_count, team => Side {
     shirt: @shirts[team],
     members: teams.members(team).map(seat => Member { id: seat.player.id, name: seat.player.name }),

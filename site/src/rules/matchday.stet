@@ -3,9 +3,10 @@
 import json { Json }
 import random { Rng }
 import time
-import ./club { Club }
+import ./club { Club, is_record_of }
 import ./dealing
 import ./fitting
+import ./player { Player }
 import ./poster { Lineup }
 import ./seating { Seat, Team }
 import ./split { Split }
@@ -27,6 +28,7 @@ pub type Matchday {
 }
   claim every offer in @offers { is_for(offer, @club) }
   claim if @offers.is_empty() { @kickoff is none } else { @chosen < @offers.size }
+  claim @kickoff is none or @offers.size == 1
 
 pub Matchday is Json
 
@@ -91,6 +93,7 @@ pub proof fn nobody_else_is_shown(day: Matchday) {
 pub fn Matchday.deal(edit self, edit rng: Rng) {
   claim identical(@club, old @club)
   claim if old @can_deal() { not @offers.is_empty() }
+  claim if old @kickoff is not none { identical(self, old self) }
   claim if (old self).teams() is some(before) {
     every offer in @offers { not old @can_deal() or dealing.is_redeal(offer, before) }
   }
@@ -128,6 +131,9 @@ fn first_split(club: Club, earlier: [Seat]) -> Split {
 pub fn Matchday.set_club(edit self, take club: Club, edit rng: Rng) {
   claim identical(@club, old club)
   claim @offers.is_empty() == ((old @offers).is_empty() or not has_enough_players(@club))
+  claim if not @offers.is_empty() and @club.team_count == old @club.team_count {
+    @kickoff == old @kickoff
+  }
 
   self = match @teams() {
     some(teams) if has_enough_players(club) => if club.team_count == teams.team_count {
@@ -167,6 +173,9 @@ fn Matchday.around(self, take teams: Split, take club: Club, edit rng: Rng) -> M
 }
 
 pub fn Matchday.choose(edit self, offer: Size) {
+  claim @chosen == if offer < @offers.size { offer } else { old @chosen }
+  claim identical((@club, @offers, @kickoff), old (@club, @offers, @kickoff))
+
   if offer < @offers.size { @chosen = offer }
 }
 
@@ -188,17 +197,38 @@ pub fn Matchday.swap(edit self, swaps: [Swap], edit rng: Rng) {
 }
 
 pub fn Matchday.kick_off(edit self, kickoff: Kickoff) {
+  claim identical(@club, old @club) and @teams() == (old self).teams()
+  claim @offers.is_empty() or @kickoff == kickoff
+
   self = Matchday { club: @club, offers: [@teams() else return], kickoff }
 }
 
 // Calls the game off, and offers other splits beside the one that was being played.
 pub fn Matchday.reopen(edit self, edit rng: Rng) {
+  claim identical(@club, old @club) and @teams() == (old self).teams() and @kickoff is none
+
   @kickoff = none
   self = @around(copy (@teams() else return), copy @club, edit rng)
 }
 
 // Files the game in the history, and clears the ticks for next week.
 pub fn Matchday.finish(edit self) {
+  spec before = old self
+  claim if before.kickoff is none { identical(self, before) }
+  claim if before.kickoff is some(start) {
+    @club.games.size > 0
+      and @club.games[1..] == before.club.games
+      and @club.games[0].day == start.day
+      and is_record_of(@club.games[0], before.offers[before.chosen], before.club.shirts)
+  }
+
+  // The game can't be filed twice, and nobody is lost from the roster or left ticked.
+  claim if before.kickoff is not none {
+    @offers.is_empty()
+      and @club.roster.players
+        == before.club.roster.players.map(player => Player { ..player, is_present: false })
+  }
+
   kickoff = @kickoff else return
   var club = copy @club
   club.remember(@offers[@chosen], kickoff.day)

@@ -42,6 +42,11 @@ pub fn Roster.update(edit self, player: Player) {
 pub fn Roster.remove(edit self, id: Int) { _ = @players.remove(@find(id) else return) }
 
 pub fn Roster.set_present(edit self, ids: [Int], is_present: Bool) {
+  claim @players.size == (old @players).size
+  claim every at, before in old @players {
+    @players[at] == if ids.has(before.id) { Player { ..before, is_present } } else { before }
+  }
+
   for edit player in @players {
     if ids.has(player.id) { player.is_present = is_present }
   }
