@@ -1,5 +1,6 @@
 // Changes teams that have already been dealt, and disturbs them as little as it can.
 import ./judge { Judge }
+import ./locks { can_keep_locks, has_distinct_ids, keeps_locks }
 import ./player { Player }
 import ./seating { Seat, Team }
 import ./split { Split }
@@ -7,7 +8,11 @@ import ./split { Split }
 // Brings the teams up to date with who's here now. A latecomer goes wherever fewest others have to
 // move, and after that wherever the judge likes best.
 pub fn refitted(teams: Split, present: [Player], judge: Judge) -> Split {
+  proved require has_distinct_ids(teams.seats)
   claim result.players() == present and result.team_count == teams.team_count
+  claim if can_keep_locks(present, teams.seats, teams.team_count) {
+    keeps_locks(result.seats, teams.seats, teams.team_count)
+  }
 
   var best = with_newcomers_on(0, teams, present, judge)
   for team in 1..teams.team_count {
@@ -19,7 +24,11 @@ pub fn refitted(teams: Split, present: [Player], judge: Judge) -> Split {
 }
 
 fn with_newcomers_on(team: Team, teams: Split, present: [Player], judge: Judge) -> Split {
+  proved require has_distinct_ids(teams.seats)
   claim result.players() == present and result.team_count == teams.team_count
+  claim if can_keep_locks(present, teams.seats, teams.team_count) {
+    keeps_locks(result.seats, teams.seats, teams.team_count)
+  }
 
   draft = present.map(player => if teams.find(player.id) is some(at) {
     Seat { ..teams.seats[at], player }
@@ -27,7 +36,9 @@ fn with_newcomers_on(team: Team, teams: Split, present: [Player], judge: Judge) 
     Seat { player, team }
   })
 
-  Split.from_draft(draft, teams.team_count, seats => judge.cost(seats))
+  after = Split.from_draft(draft, teams.team_count, seats => judge.cost(seats))
+  proof locks.mending_keeps_locks(after.seats, draft, teams.seats, teams.team_count)
+  after
 }
 
 fn upheaval(after: Split, before: Split, judge: Judge) -> (Size, Int) {

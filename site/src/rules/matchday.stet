@@ -6,6 +6,7 @@ import time
 import ./club { Club, is_record_of }
 import ./dealing
 import ./fitting
+import ./locks { can_keep_locks, has_distinct_ids, keeps_locks }
 import ./player { Player }
 import ./poster { Lineup }
 import ./seating { Seat, Team }
@@ -43,6 +44,11 @@ pub proof fn everyone_plays_once(day: Matchday, offer: Size, at: Size) {
   spec player = day.club.roster.players[at]
   claim day.offers[offer].seats.count(seat => seat.player.id == player.id) == Int(player.is_present)
   claim every seat in day.offers[offer].seats { seat.team < day.club.team_count }
+}
+
+proof fn ids_are_distinct(teams: Split, club: Club) {
+  require is_for(teams, club)
+  claim has_distinct_ids(teams.seats)
 }
 
 pub fn Matchday.new(take club: Club) -> Matchday { Matchday { club } }
@@ -111,12 +117,19 @@ fn dealt(take club: Club, base: Split, edit rng: Rng) -> Matchday {
 
 // Any split of the players who are here, which keeps what it can of the `earlier` seats' locks.
 fn first_split(club: Club, earlier: [Seat]) -> Split {
+  proved require has_distinct_ids(earlier)
   claim is_for(result, club)
+  claim if can_keep_locks(club.roster.present(), earlier, club.team_count) {
+    keeps_locks(result.seats, earlier, club.team_count)
+  }
 
-  locks = earlier.filter(seat => seat.is_locked and seat.team < club.team_count)
+  locked = earlier.filter(seat => seat.is_locked and seat.team < club.team_count)
   var draft = List<Seat>()
   for at, player in club.roster.present() {
-    lock = locks.first_where(seat => seat.player.id == player.id)
+    invariant draft.map(seat => seat.player) == club.roster.present()[..at]
+    invariant keeps_locks(draft, earlier, club.team_count)
+
+    lock = locked.first_where(seat => seat.player.id == player.id)
     draft.push(Seat {
       player,
       team: lock?.team else at % club.team_count,
@@ -124,7 +137,9 @@ fn first_split(club: Club, earlier: [Seat]) -> Split {
     })
   }
 
-  Split.from_draft(draft, club.team_count, _ => 0)
+  teams = Split.from_draft(draft, club.team_count, _ => 0)
+  proof locks.mending_keeps_locks(teams.seats, draft, earlier, club.team_count)
+  teams
 }
 
 // Takes any change to the club, such as a tick or a new rating, and brings the teams into line.
@@ -133,6 +148,12 @@ pub fn Matchday.set_club(edit self, take club: Club, edit rng: Rng) {
   claim @offers.is_empty() == ((old @offers).is_empty() or not has_enough_players(@club))
   claim if not @offers.is_empty() and @club.team_count == old @club.team_count {
     @kickoff == old @kickoff
+  }
+
+  // Every offer has the locks that the chosen one had, unless no even teams could.
+  claim if (old self).teams() is some(before)
+      and can_keep_locks(@club.roster.present(), before.seats, @club.team_count) {
+    every offer in @offers { keeps_locks(offer.seats, before.seats, @club.team_count) }
   }
 
   self = match @teams() {
@@ -152,14 +173,19 @@ fn Matchday.around(self, take teams: Split, take club: Club, edit rng: Rng) -> M
   claim identical(result.club, old club)
     and result.teams() == old teams
     and result.kickoff == @kickoff
+  claim every offer in result.offers { dealing.is_redeal(offer, old teams) }
 
+  proof ids_are_distinct(teams, club)
   var offers: List<Split> = [copy teams]
   if not @is_playing() {
     for at, other in @offers {
+      invariant every offer in offers { dealing.is_redeal(offer, teams) }
+
       if at != @chosen
           and is_for(other, club)
           and other.locks() == teams.locks()
           and dealing.is_new(other, offers) {
+        proof locks.listed_locks_agree(other, teams)
         offers.push(other)
       }
     }
