@@ -1,6 +1,7 @@
 // Changes teams that have already been dealt, and disturbs them as little as it can.
+import ./forcing { has_same_locks, is_alternative }
 import ./judge { Judge }
-import ./locks { can_keep_locks, has_distinct_ids, keeps_locks }
+import ./locks { can_keep_locks, has_distinct_ids, is_unlocking, keeps_locks }
 import ./player { Player }
 import ./seating { Seat, Team }
 import ./split { Split }
@@ -62,6 +63,11 @@ pub fn locked_on(teams: Split, at: Size, team: Team, judge: Judge) -> Split? {
       }
   }
 
+  spec wanted = with_lock(teams.seats, at, team)
+  claim if result is some(after) { has_same_locks(after.seats, wanted) }
+  claim (result is not none)
+    == any other: List<Seat> { is_alternative(other, wanted, teams.team_count) }
+
   var draft = copy teams.seats
   draft[at] = Seat { player: draft[at].player, team, is_locked: true }
   after = Split.from_draft(draft, teams.team_count, seats => judge.cost(seats))
@@ -72,9 +78,16 @@ pub fn locked_on(teams: Split, at: Size, team: Team, judge: Judge) -> Split? {
   after
 }
 
+pub spec fn with_lock(seats: [Seat], at: Size, team: Team) -> [Seat] {
+  require at < seats.size
+
+  seats.with_item_at(at, Seat { player: seats[at].player, team, is_locked: true })
+}
+
 // The locks may have been all that kept two keepers together, so this can move people too.
 pub fn unlocked(teams: Split, ids: [Int], judge: Judge) -> Split {
   claim result.players() == teams.players() and result.team_count == teams.team_count
+  claim is_unlocking(result.seats, teams.seats, ids)
 
   draft = teams.seats.map(seat => Seat {
     ..seat,

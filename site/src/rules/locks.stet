@@ -25,6 +25,17 @@ pub spec fn can_keep_locks(players: [Player], before: [Seat], team_count: TeamCo
   }
 }
 
+// Whether just the players with these ids have lost their locks, and nobody has gained one.
+pub spec fn is_unlocking(after: [Seat], before: [Seat], ids: [Int]) -> Bool {
+  after.size == before.size and every at, seat in before {
+    if seat.is_locked and not ids.has(seat.player.id) {
+      after[at] == seat
+    } else {
+      not after[at].is_locked
+    }
+  }
+}
+
 pub spec fn is_locked_to(team: Int, id: Int, seats: [Seat]) -> Bool {
   any seat in seats {
     seat.player.id == id and seat.is_locked and seat.team == team

@@ -6,7 +6,8 @@ import time
 import ./club { Club, is_record_of }
 import ./dealing
 import ./fitting
-import ./locks { can_keep_locks, has_distinct_ids, keeps_locks }
+import ./forcing { has_same_locks, is_alternative }
+import ./locks { can_keep_locks, has_distinct_ids, is_unlocking, keeps_locks }
 import ./player { Player }
 import ./poster { Lineup }
 import ./seating { Seat, Team }
@@ -205,7 +206,26 @@ pub fn Matchday.choose(edit self, offer: Size) {
   if offer < @offers.size { @chosen = offer }
 }
 
+// Whether nothing but the teams has changed, and they haven't been dropped.
+spec fn is_rearranged(after: Matchday, before: Matchday) -> Bool {
+  identical(after.club, before.club)
+    and after.kickoff == before.kickoff
+    and after.offers.is_empty() == before.offers.is_empty()
+}
+
 pub fn Matchday.lock(edit self, id: Int, team: Team, edit rng: Rng) {
+  claim is_rearranged(self, old self)
+  claim if fails { identical(self, old self) }
+
+  // It's refused just when no even teams could honor this lock along with the others.
+  claim if (old self).teams() is some(before)
+      and before.find(id) is some(place)
+      and team < before.team_count {
+    wanted = fitting.with_lock(before.seats, place, team)
+    succeeds == (any other: List<Seat> { is_alternative(other, wanted, before.team_count) })
+      and (fails or every offer in @offers { has_same_locks(offer.seats, wanted) })
+  }
+
   teams = @teams() else return
   at = teams.find(id) else return
   if team >= teams.team_count { return }
@@ -214,11 +234,22 @@ pub fn Matchday.lock(edit self, id: Int, team: Team, edit rng: Rng) {
 }
 
 pub fn Matchday.unlock(edit self, ids: [Int], edit rng: Rng) {
+  claim is_rearranged(self, old self)
+  claim if (old self).teams() is some(before) {
+    every offer in @offers { is_unlocking(offer.seats, before.seats, ids) }
+  }
+
   after = fitting.unlocked(@teams() else return, ids, @club.judge())
   self = @around(after, copy @club, edit rng)
 }
 
 pub fn Matchday.swap(edit self, swaps: [Swap], edit rng: Rng) {
+  claim is_rearranged(self, old self)
+  claim if (old self).teams() is some(before) {
+    swapping.moves_only(swaps, @offers[@chosen], before)
+      and every offer in @offers { dealing.is_redeal(offer, before) }
+  }
+
   self = @around(swapping.swapped(copy (@teams() else return), swaps), copy @club, edit rng)
 }
 
@@ -232,6 +263,7 @@ pub fn Matchday.kick_off(edit self, kickoff: Kickoff) {
 // Calls the game off, and offers other splits beside the one that was being played.
 pub fn Matchday.reopen(edit self, edit rng: Rng) {
   claim identical(@club, old @club) and @teams() == (old self).teams() and @kickoff is none
+  claim every offer in @offers { dealing.is_redeal(offer, @offers[@chosen]) }
 
   @kickoff = none
   self = @around(copy (@teams() else return), copy @club, edit rng)

@@ -16,6 +16,7 @@ pub fn mended(draft: [Seat], team_count: TeamCount, cost: pure fn([Seat]) -> Int
     if is_alternative(other, draft, team_count) { has_same_locks(result, draft) }
   }
 
+  claim adds_no_locks(result, draft)
   claim terminates
 
   spread_keepers(even_out(draft, team_count, cost), team_count, cost)
@@ -25,10 +26,15 @@ pub spec fn has_same_players(after: [Seat], before: [Seat]) -> Bool {
   after.size == before.size and every i, seat in before { after[i].player == seat.player }
 }
 
+pub spec fn adds_no_locks(after: [Seat], before: [Seat]) -> Bool {
+  after.size == before.size
+    and every i, seat in before { not after[i].is_locked or after[i] == seat }
+}
+
 fn even_out(draft: [Seat], team_count: TeamCount, cost: pure fn([Seat]) -> Int) -> List<Seat> {
   require seating.is_everyone_placed(draft, team_count)
   claim seating.is_everyone_placed(result, team_count) and has_same_players(result, draft)
-  claim seating.are_sizes_even(result, team_count)
+  claim seating.are_sizes_even(result, team_count) and adds_no_locks(result, draft)
   claim if seating.are_sizes_even(draft, team_count) { result == draft }
   claim every other: List<Seat> {
     if is_alternative(other, draft, team_count) { has_same_locks(result, draft) }

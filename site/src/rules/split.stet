@@ -19,6 +19,7 @@ pub fn Split.from_draft(
   require seating.is_everyone_placed(draft, team_count)
   claim result.team_count == team_count and mending.has_same_players(result.seats, draft)
   claim if seating.keeps_rules(draft, team_count) { result.seats == draft }
+  claim mending.adds_no_locks(result.seats, draft)
   claim every other: List<Seat> {
     if is_alternative(other, draft, team_count) { has_same_locks(result.seats, draft) }
   }

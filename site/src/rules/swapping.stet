@@ -36,6 +36,7 @@ pub fn plans(teams: Split, judge: Judge) -> List<Plan> {
 // A swap that's no longer possible is skipped, since the teams may have changed in another tab.
 pub fn swapped(take teams: Split, swaps: [Swap]) -> Split {
   claim dealing.is_redeal(result, old teams)
+  claim moves_only(swaps, result, old teams)
 
   for (one, other) in swaps {
     if teams.find(one) is some(first)
@@ -46,6 +47,14 @@ pub fn swapped(take teams: Split, swaps: [Swap]) -> Split {
   }
 
   teams
+}
+
+// Whether everyone whom the swaps don't name is where they were.
+pub spec fn moves_only(swaps: [Swap], after: Split, before: Split) -> Bool {
+  after.seats.size == before.seats.size and every at, seat in before.seats {
+    after.seats[at] == seat
+      or any swap in swaps { swap.0 == seat.player.id or swap.1 == seat.player.id }
+  }
 }
 
 fn Plan.gains_on(self, other: Plan) -> Bool {
