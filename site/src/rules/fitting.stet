@@ -5,6 +5,10 @@ import ./locks { can_keep_locks, has_distinct_ids, is_unlocking, keeps_locks }
 import ./player { Player }
 import ./seating { Seat, Team }
 import ./split { Split }
+import ./staying {
+  can_all_stay, has_one_latecomer_at_most, has_latecomers_on, has_room_on, is_undisturbed,
+  moves_nobody,
+}
 
 // Brings the teams up to date with who's here now. A latecomer goes wherever fewest others have to
 // move, and after that wherever the judge likes best.
@@ -15,8 +19,22 @@ pub fn refitted(teams: Split, present: [Player], judge: Judge) -> Split {
     keeps_locks(result.seats, teams.seats, teams.team_count)
   }
 
+  claim if has_one_latecomer_at_most(present, teams) and can_all_stay(present, teams) {
+    moves_nobody(result.seats, teams.seats)
+  }
+
+  prove if has_one_latecomer_at_most(present, teams) and can_all_stay(present, teams) {
+    any team in 0..teams.team_count { has_room_on(team, present, teams) }
+  } by {
+    staying.one_team_has_room(present, teams)
+  }
+
   var best = with_newcomers_on(0, teams, present, judge)
   for team in 1..teams.team_count {
+    invariant every tried in 0..team {
+      if has_room_on(tried, present, teams) { moves_nobody(best.seats, teams.seats) }
+    }
+
     other = with_newcomers_on(team, teams, present, judge)
     if upheaval(other, teams, judge) < upheaval(best, teams, judge) { best = other }
   }
@@ -31,11 +49,22 @@ fn with_newcomers_on(team: Team, teams: Split, present: [Player], judge: Judge) 
     keeps_locks(result.seats, teams.seats, teams.team_count)
   }
 
+  claim if has_room_on(team, present, teams) { moves_nobody(result.seats, teams.seats) }
+
   draft = present.map(player => if teams.find(player.id) is some(at) {
     Seat { ..teams.seats[at], player }
   } else {
     Seat { player, team }
   })
+
+  prove moves_nobody(draft, teams.seats)
+  prove every other: List<Seat> {
+    if is_undisturbed(other, present, teams) and has_latecomers_on(team, other, teams) {
+      other == draft
+    }
+  } by {
+    staying.there_is_one_way_to_stay(other, draft, team, teams)
+  }
 
   after = Split.from_draft(draft, teams.team_count, seats => judge.cost(seats))
   proof locks.mending_keeps_locks(after.seats, draft, teams.seats, teams.team_count)
@@ -43,6 +72,9 @@ fn with_newcomers_on(team: Team, teams: Split, present: [Player], judge: Judge) 
 }
 
 fn upheaval(after: Split, before: Split, judge: Judge) -> (Size, Int) {
+  proved require has_distinct_ids(before.seats)
+  claim (result.0 == 0) == moves_nobody(after.seats, before.seats)
+
   movers = after.seats.count(
     seat => before.find(seat.player.id) is some(at) and before.seats[at].team != seat.team
   )

@@ -90,7 +90,7 @@ pub proof fn same_locks_are_kept(
   claim keeps_locks(one, before, team_count)
 }
 
-proof fn kept_locks_agree(one: [Seat], other: [Seat], before: [Seat], team_count: TeamCount) {
+pub proof fn kept_locks_agree(one: [Seat], other: [Seat], before: [Seat], team_count: TeamCount) {
   require one.map(seat => seat.player) == other.map(seat => seat.player)
   require seating.is_everyone_placed(one, team_count), keeps_locks(one, before, team_count)
   require seating.is_everyone_placed(other, team_count), keeps_locks(other, before, team_count)

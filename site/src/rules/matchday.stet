@@ -12,6 +12,7 @@ import ./player { Player }
 import ./poster { Lineup }
 import ./seating { Seat, Team }
 import ./split { Split }
+import ./staying { can_all_stay, has_one_latecomer_at_most, moves_nobody }
 import ./swapping { Swap }
 
 // A game that nobody finished is over after this long, or next week's ticks would rewrite it.
@@ -155,6 +156,15 @@ pub fn Matchday.set_club(edit self, take club: Club, edit rng: Rng) {
   claim if (old self).teams() is some(before)
       and can_keep_locks(@club.roster.present(), before.seats, @club.team_count) {
     every offer in @offers { keeps_locks(offer.seats, before.seats, @club.team_count) }
+  }
+
+  // Nobody changes sides unless the rules demand it. The page ticks latecomers one at a time.
+  claim if (old self).teams() is some(before)
+      and @teams() is some(after)
+      and after.team_count == before.team_count
+      and has_one_latecomer_at_most(@club.roster.present(), before)
+      and can_all_stay(@club.roster.present(), before) {
+    moves_nobody(after.seats, before.seats)
   }
 
   self = match @teams() {
