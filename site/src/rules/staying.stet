@@ -1,7 +1,7 @@
 // What it means for a change to who's playing to move nobody. It's only for claims.
-import ./locks { keeps_locks }
+import ./locks { can_keep_locks, has_distinct_ids, keeps_locks }
 import ./player { Player }
-import ./seating { Seat }
+import ./seating { Seat, Team, keeper_count, team_size }
 import ./split { Split }
 
 pub spec fn moves_nobody(after: [Seat], before: [Seat]) -> Bool {
@@ -35,6 +35,78 @@ pub spec fn has_one_latecomer_at_most(players: [Player], before: Split) -> Bool 
       at == other_at or not is_latecomer(player, before) or not is_latecomer(other, before)
     }
   }
+}
+
+// A new name or rating, or any other edit that leaves the same keepers, is no cause to move anyone.
+pub proof fn an_edit_needs_no_move(players: [Player], before: Split) {
+  require has_distinct_ids(before.seats), players.size == before.seats.size
+  require every at, seat in before.seats { players[at].id == seat.player.id }
+  claim can_keep_locks(players, before.seats, before.team_count)
+  claim if every at, seat in before.seats { players[at].is_keeper() == seat.player.is_keeper() } {
+    can_all_stay(players, before) and has_one_latecomer_at_most(players, before)
+  }
+
+  seats = range_list(0, players.size).map(at => Seat { ..before.seats[at], player: players[at] })
+  prove seats.map(seat => seat.player) == players
+  prove every team in 0..4 { team_size(seats, team) == team_size(before.seats, team) }
+  prove moves_nobody(seats, before.seats)
+  prove keeps_locks(seats, before.seats, before.team_count)
+  prove seating.is_everyone_placed(seats, before.team_count)
+    and seating.are_sizes_even(seats, before.team_count)
+  if every at, seat in before.seats { players[at].is_keeper() == seat.player.is_keeper() } {
+    prove every team in 0..4 {
+      keeper_count(seats, team) == keeper_count(before.seats, team)
+    }
+
+    prove is_undisturbed(seats, players, before)
+  }
+}
+
+// No latecomer is cause to undo a lock. One who isn't a keeper is no cause to move anyone either,
+// unless the keepers were bunched.
+pub proof fn a_latecomer_fits_in(players: [Player], late: Size, before: Split) {
+  require has_distinct_ids(before.seats), late < players.size, is_latecomer(players[late], before)
+  require players[..late] + players[late + 1..] == before.players()
+  claim can_keep_locks(players, before.seats, before.team_count)
+  claim has_one_latecomer_at_most(players, before)
+  claim if not players[late].is_keeper() and not are_keepers_bunched(before) {
+    can_all_stay(players, before)
+  }
+
+  smallest = smallest_team(before)
+  seats =
+    before.seats[..late] + [Seat { player: players[late], team: smallest }] + before.seats[late..]
+  prove seats.map(seat => seat.player) == players
+  prove every team in 0..4 {
+    team_size(seats, team) == team_size(before.seats, team) + Int(team == smallest)
+  }
+
+  prove moves_nobody(seats, before.seats)
+  prove keeps_locks(seats, before.seats, before.team_count)
+  prove seating.is_everyone_placed(seats, before.team_count)
+    and seating.are_sizes_even(seats, before.team_count)
+  if not players[late].is_keeper() and not are_keepers_bunched(before) {
+    prove every team in 0..4 {
+      keeper_count(seats, team) == keeper_count(before.seats, team)
+    }
+
+    prove is_undisturbed(seats, players, before)
+  }
+}
+
+// Whether a team has two keepers while another has none, which only locks can bring about.
+pub spec fn are_keepers_bunched(teams: Split) -> Bool {
+  (any team in 0..teams.team_count { keeper_count(teams.seats, team) >= 2 })
+    and any team in 0..teams.team_count { keeper_count(teams.seats, team) == 0 }
+}
+
+spec fn smallest_team(teams: Split) -> Team {
+  claim result < teams.team_count
+  claim every team in 0..teams.team_count {
+    team_size(teams.seats, result) <= team_size(teams.seats, team)
+  }
+
+  range_list(0, teams.team_count).min_by(team => team_size(teams.seats, team)) else 0
 }
 
 pub spec fn has_latecomers_on(team: Int, seats: [Seat], before: Split) -> Bool {
