@@ -1,3 +1,4 @@
+import random { Rng }
 import ./fixtures { rated, sketch, split_of }
 import ./player { Position }
 import ./seating { TeamCount }
@@ -46,6 +47,64 @@ test "a latecomer moves at most two others, and never one who's locked" (
   after = with_players(teams, teams.players() + [rated(seats.size, position, 7, 7, 7)])
   changed = teams.seats.filter(seat => after.seats[seat.player.id] != seat)
   expect changed.size <= 2 and changed.all(seat => not seat.is_locked)
+}
+
+// Teams of two or three, with so many keepers and locks that the rules often collide.
+fn crowded_split(team_count: TeamCount, edit rng: Rng) -> Split {
+  var seats = List<Seat>()
+  for id in 0..2 * team_count + rng.below(team_count + 1) {
+    position: Position = if rng.below(3) == 0 { :keeper } else { :forward }
+    player = rated(id, position, 1 + rng.below(10), 1 + rng.below(10), 5)
+    seats.push(Seat { player, team: id % team_count, is_locked: rng.below(2) == 0 })
+  }
+
+  split_of(seats, team_count: team_count)
+}
+
+// Tries every way to move up to this many unlocked players.
+fn can_mend_in(moves: Int, seats: [Seat], team_count: TeamCount) -> Bool {
+  if seating.keeps_rules(seats, team_count) { return true }
+  moves > 0 and any at, seat in seats {
+    not seat.is_locked and any team in 0..team_count {
+      can_mend_in(moves - 1, seats[..at] + [Seat { ..seat, team }] + seats[at + 1..], team_count)
+    }
+  }
+}
+
+test "when a latecomer does move others, fewer wouldn't have done" {
+  set_time_limit(120s)
+  (team_count, position) = (each(2, 3, 4), each(Position.keeper, Position.forward))
+  var rng = random.new(1), times_moved = 0
+  for _ in 0..3000 {
+    teams = crowded_split(team_count, edit rng)
+    late = rated(99, position, 7, 7, 7)
+    after = with_players(teams, teams.players() + [late])
+    moves = teams.seats.count(seat => not after.seats.has(seat))
+    if moves == 0 { continue }
+    times_moved += 1
+    expect moves <= 2
+    for team in 0..team_count {
+      expect not can_mend_in(moves - 1, teams.seats + [Seat { player: late, team }], team_count)
+    }
+  }
+
+  expect times_moved > 0
+}
+
+test "someone who goes home costs at most one other player their lock" {
+  set_time_limit(120s)
+  team_count = each(2, 3, 4)
+  var rng = random.new(1), times_released = 0
+  for _ in 0..3000 {
+    teams = crowded_split(team_count, edit rng)
+    leaver = rng.below(teams.seats.size)
+    after = with_players(teams, teams.players().filter(player => player.id != leaver))
+    released = teams.locks().count(lock => lock.0 != leaver and not after.locks().has(lock))
+    expect released <= 1 and after.locks().all(lock => teams.locks().has(lock))
+    times_released += released
+  }
+
+  expect times_released > 0
 }
 
 test "when someone goes home, an unlocked player makes up the numbers" {
