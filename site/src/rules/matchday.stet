@@ -10,7 +10,7 @@ import ./forcing { has_same_locks, is_alternative }
 import ./locks { can_keep_locks, has_distinct_ids, is_unlocking, keeps_locks }
 import ./player { Player }
 import ./poster { Lineup }
-import ./seating { Seat, Team }
+import ./seating { Seat, Team, team_size }
 import ./split { Split }
 import ./staying { can_all_stay, has_one_latecomer_at_most, moves_nobody }
 import ./swapping { Swap }
@@ -46,6 +46,23 @@ pub proof fn everyone_plays_once(day: Matchday, offer: Size, at: Size) {
   spec player = day.club.roster.players[at]
   claim day.offers[offer].seats.count(seat => seat.player.id == player.id) == Int(player.is_present)
   claim every seat in day.offers[offer].seats { seat.team < day.club.team_count }
+}
+
+// The brief's rules for any two teams. The code goes by seating.stet, so this counts for itself.
+pub proof fn sizes_and_keepers_are_even(day: Matchday, offer: Size, one: Team, other: Team) {
+  require offer < day.offers.size, one < day.club.team_count, other < day.club.team_count
+
+  spec seats = day.offers[offer].seats
+  claim seats.count(seat => seat.team == one) <= seats.count(seat => seat.team == other) + 1
+  claim if every seat in seats { not seat.is_locked } {
+    seats.count(seat => seat.team == one and seat.player.position == :keeper) < 2
+      or any seat in seats { seat.team == other and seat.player.position == :keeper }
+  }
+
+  prove team_size(seats, one) <= team_size(seats, other) + 1
+  if every seat in seats { not seat.is_locked } {
+    forcing.keepers_spread_without_locks(seats, day.club.team_count, one, other)
+  }
 }
 
 proof fn ids_are_distinct(teams: Split, club: Club) {

@@ -31,7 +31,14 @@ pub fn Split.players(self) -> List<Player> { @seats.map(seat => seat.player) }
 
 pub fn Split.members(self, team: Int) -> List<Seat> { @seats.filter(seat => seat.team == team) }
 
-pub fn Split.find(self, id: Int) -> Size? { @seats.find_where(seat => seat.player.id == id) }
+pub fn Split.find(self, id: Int) -> Size? {
+  claim if result is some(at) { @seats[at].player.id == id }
+  claim if result is none {
+    every seat in @seats { seat.player.id != id }
+  }
+
+  @seats.find_where(seat => seat.player.id == id)
+}
 
 // The id and the team of each locked player.
 pub fn Split.locks(self) -> List<(Int, Team)> {
