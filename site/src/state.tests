@@ -1,8 +1,9 @@
-import test_tabs { css, open_tab }
+import test_tabs { css, open_blank_tab, open_tab, wait }
 import ./visits { names_on, open_club, open_teams, small_club }
 
 with test_tabs
 
+const earlier_save: Str = embed "earlier_save.json"
 const unsaved = "Your changes couldn't be saved on this device."
 
 test "with the storage full, the page says so, and the game goes on" {
@@ -52,4 +53,25 @@ test "a backup has the changes that couldn't be saved" {
   phone.type(css("input[type=file]"), "club.json")
   for step in ["Replace", "Match day"] { phone.click(step) }
   expect phone.texts(css(".turnout")) == ["7 of 7 · 2 keepers"]
+}
+
+test "a game that an earlier version saved goes on where it was" {
+  tab = open_blank_tab()
+  tab.store(:local, "matchday", earlier_save)
+  tab.visit("/")
+  expect tab.is_visible("Game on") and tab.texts(css(".locked .name")) == ["Di"]
+  expect names_on(tab, "white") == ["Ann", "Di"] and names_on(tab, "blue") == ["Bo"]
+}
+
+// The timer looks once a minute, so it won't see this game for another twenty seconds.
+test "a tick can't rewrite a game that's over, even before the timer has filed it" {
+  tab = open_teams(red: ["Di", "Ann"], blue: ["Bo"])
+  wait(30s)
+  tab.click("Play these teams")
+  wait(12h + 10s)
+  expect tab.is_visible("Game on")
+  tab.click("Cy")
+  expect tab.texts(css(".turnout")) == ["1 of 7 · 0 keepers"]
+  tab.click("History")
+  expect tab.texts(css(".past-side span")) == ["Ann, Di", "Bo"]
 }

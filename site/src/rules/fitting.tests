@@ -6,6 +6,8 @@ import ./seating { TeamCount }
 fn judge_for(teams: Split) -> Judge { Judge(teams.players(), teams.team_count, :plays, []) }
 
 fn with_players(teams: Split, present: [Player]) -> Split {
+  require Set.of(teams.seats.map(seat => seat.player.id)).size == teams.seats.size
+
   refitted(teams, present, Judge(present, teams.team_count, :plays, []))
 }
 

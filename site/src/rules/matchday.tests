@@ -1,4 +1,5 @@
 import ./difference
+import ./fixtures { split_of }
 import ./player { Player, Position }
 import ./sample
 import ./seating { TeamCount }
@@ -49,6 +50,15 @@ test "a finished game is remembered once, with its latecomers" {
   day.finish()
   expect day.club.games.map(game => game.sides.map(side => side.members.size)) == [[6, 6]]
   expect day.club.roster.present() == [] and day.teams() is none
+}
+
+test "a saved day isn't loaded unless its teams have just those who are here, once each" {
+  var rng = random.new(1)
+  day = dealt_day(4, edit rng)
+  (ids, is_loaded) = each(([0, 1, 2, 3], true), ([0, 1, 2, 2], false), ([0, 1, 2, 4], false))
+  teams = split_of(ids.map(id => Seat { player: day.club.roster.players[id], team: 0 }))
+  saved = "\{\"club\": {json.encode(day.club)}, \"offers\": [{json.encode(teams)}]}"
+  expect (json.try_decode<Matchday>(saved) is not none) == is_loaded
 }
 
 type Id = Int where 0 <= it < 12
