@@ -1,5 +1,5 @@
-import test_tabs { css, open_tab }
-import ./visits { open_teams }
+import test_tabs { css, open_tab, role }
+import ./visits { names_on, open_sample, open_teams }
 
 with test_tabs
 
@@ -21,4 +21,21 @@ test "a display in another tab waits for the choice, and then follows the lateco
   tab.click("Play these teams")
   tab.click("Cy")
   expect wall.texts(css(".shirt-blue li")) == ["Bo", "Cy", "Ed"]
+}
+
+test "three or four teams reach the display and the history as they were chosen" {
+  count = each(3, 4)
+  shirts = ["yellow", "blue", "red", "white"][..count]
+  tab = open_sample()
+  for step in ["{count} teams", "Deal teams", "Change Red shirts"] { tab.click(step) }
+  tab.click(role(:menuitemradio, "Yellow"))
+  tab.click(css(".letter", text: "Split C"))
+  chosen = shirts.map(shirt => names_on(tab, shirt))
+  expect chosen.sum(names => names.size) == 21
+
+  for step in ["Play these teams", "Show everyone"] { tab.click(step) }
+  expect shirts.map(shirt => tab.texts(css(".lineup.shirt-{shirt} li"))) == chosen
+  for step in ["Organizer", "Finish game", "History"] { tab.click(step) }
+  expect shirts.map(shirt => tab.texts(css(".past-side.shirt-{shirt} > span"))[0])
+    == chosen.map(names => names.join(", "))
 }
