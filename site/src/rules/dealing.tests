@@ -105,19 +105,27 @@ test "there are fewer offers when there are fewer ways to split" {
 }
 
 // The longest that any two players stay teammates, over a season of taking the first offer.
-fn longest_streak(season: Int, remembers: Bool) -> Int {
+fn longest_streak(
+  season: Int,
+  remembers: Bool,
+  team_count: TeamCount = 2,
+  widest_gap: Int = 4,
+) -> Int {
   players = sample.players()[..22]
   var games = List<Game>(), longest = 0
   for week in 0..12 {
     best = offers_for(
       players,
-      2,
+      team_count,
       games: if remembers { games } else { [] },
       seed: 100 * season + week,
     )[0]
-    games.insert(0, game_of([0, 1].map(team => best.members(team).map(seat => seat.player.id))))
+    games.insert(
+      0,
+      game_of(List.filled_by(team_count, team => best.members(team).map(seat => seat.player.id))),
+    )
     longest = max(longest, history.pairs(players, games).map(pair => pair.streak).max() else 0)
-    expect Judge(players, 2, :plays, []).gap_percent(best.seats) <= 4
+    expect Judge(players, team_count, :plays, []).gap_percent(best.seats) <= widest_gap
   }
 
   longest
@@ -130,4 +138,10 @@ test "over a season, memory keeps anyone from being stuck with the same teammate
   // Among 22 players, some two have to be together for four games running.
   expect longest_streak(season, true) <= 6
   expect longest_streak(season, false) > 6
+}
+
+test "over a season, three or four teams stay close while they're mixed" {
+  set_time_limit(120s)
+  (team_count, widest_gap, longest) = each((3, 5, 6), (4, 8, 7))
+  expect longest_streak(each(0..8), true, team_count: team_count, widest_gap: widest_gap) <= longest
 }
