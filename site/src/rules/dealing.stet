@@ -65,6 +65,7 @@ fn scattered(base: Split, edit rng: Rng) -> Split {
 
   var draft = copy base.seats, placed = base.seats.filter(seat => seat.is_locked)
   for at in order {
+    // Only unlocked players are scattered.
     invariant has_same_locks(draft, base.seats)
 
     if draft[at].is_locked { continue }

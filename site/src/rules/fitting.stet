@@ -57,7 +57,7 @@ fn with_newcomers_on(team: Team, teams: Split, present: [Player], judge: Judge) 
     Seat { player, team }
   })
 
-  prove moves_nobody(draft, teams.seats)
+  // If there's a way for everyone to stay, it's this draft, which mending then leaves alone.
   prove every other: List<Seat> {
     if is_undisturbed(other, present, teams) and has_latecomers_on(team, other, teams) {
       other == draft

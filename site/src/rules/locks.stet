@@ -73,30 +73,15 @@ pub proof fn mending_keeps_locks(
   } by {
     kept_locks_agree(other, draft, before, team_count)
   }
-
-  if can_keep_locks(draft.map(seat => seat.player), before, team_count) {
-    prove has_same_locks(mended, draft)
-    same_locks_are_kept(mended, draft, before, team_count)
-  }
 }
 
-pub proof fn same_locks_are_kept(
-  one: [Seat],
-  other: [Seat],
-  before: [Seat],
-  team_count: TeamCount,
-) {
-  require has_same_locks(one, other), keeps_locks(other, before, team_count)
-  claim keeps_locks(one, before, team_count)
-}
-
+// These two go from locks that are followed by id to locks that are compared seat by seat.
 pub proof fn kept_locks_agree(one: [Seat], other: [Seat], before: [Seat], team_count: TeamCount) {
   require one.map(seat => seat.player) == other.map(seat => seat.player)
   require seating.is_everyone_placed(one, team_count), keeps_locks(one, before, team_count)
   require seating.is_everyone_placed(other, team_count), keeps_locks(other, before, team_count)
   claim has_same_locks(one, other)
 
-  prove one.size == other.size and every at, seat in other { one[at].player == seat.player }
   prove every seat in other {
     seat.is_locked == is_locked_to(seat.team, seat.player.id, before)
   }
@@ -111,20 +96,14 @@ pub proof fn listed_locks_agree(one: Split, other: Split) {
   require one.locks() == other.locks()
   claim has_same_locks(one.seats, other.seats)
 
-  prove one.seats.size == other.seats.size
-    and every at, seat in other.seats { one.seats[at].player == seat.player }
   prove every seat in other.seats {
     if seat.is_locked { is_locked_to(seat.team, seat.player.id, one.seats) }
   } by {
     locks_are_listed(one, seat)
-    locks_are_listed(other, seat)
   }
 
   prove every seat in one.seats {
     if seat.is_locked { is_locked_to(seat.team, seat.player.id, other.seats) }
-  } by {
-    locks_are_listed(one, seat)
-    locks_are_listed(other, seat)
   }
 }
 

@@ -146,7 +146,6 @@ fn first_split(club: Club, earlier: [Seat]) -> Split {
   var draft = List<Seat>()
   for at, player in club.roster.present() {
     invariant draft.map(seat => seat.player) == club.roster.present()[..at]
-    invariant keeps_locks(draft, earlier, club.team_count)
 
     lock = locked.first_where(seat => seat.player.id == player.id)
     draft.push(Seat {

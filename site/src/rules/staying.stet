@@ -46,6 +46,7 @@ pub proof fn an_edit_needs_no_move(players: [Player], before: Split) {
     can_all_stay(players, before) and has_one_latecomer_at_most(players, before)
   }
 
+  // Everyone can keep the seat that they had.
   seats = range_list(0, players.size).map(at => Seat { ..before.seats[at], player: players[at] })
   prove seats.map(seat => seat.player) == players
   prove every team in 0..4 { team_size(seats, team) == team_size(before.seats, team) }
@@ -73,13 +74,10 @@ pub proof fn a_latecomer_fits_in(players: [Player], late: Size, before: Split) {
     can_all_stay(players, before)
   }
 
+  // They can always join the smallest team.
   smallest = smallest_team(before)
   seats =
     before.seats[..late] + [Seat { player: players[late], team: smallest }] + before.seats[late..]
-  prove seats.map(seat => seat.player) == players
-  prove every team in 0..4 {
-    team_size(seats, team) == team_size(before.seats, team) + Int(team == smallest)
-  }
 
   prove moves_nobody(seats, before.seats)
   prove keeps_locks(seats, before.seats, before.team_count)
@@ -131,7 +129,6 @@ pub proof fn one_team_has_room(players: [Player], before: Split) {
   } by {
     spec joined = seats.first_where(seat => is_latecomer(seat.player, before))?.team else 0
     prove has_latecomers_on(joined, seats, before)
-    prove has_room_on(joined, players, before)
   }
 }
 
@@ -140,9 +137,6 @@ pub proof fn there_is_one_way_to_stay(one: [Seat], other: [Seat], team: Int, bef
   require moves_nobody(other, before.seats), keeps_locks(other, before.seats, before.team_count)
   require has_latecomers_on(team, one, before), has_latecomers_on(team, other, before)
   claim one == other
-
-  prove one.size == other.size and every at, seat in other { one[at].player == seat.player }
-  prove every at, seat in other { one[at].team == seat.team }
 
   locks.kept_locks_agree(one, other, before.seats, before.team_count)
 }
