@@ -120,11 +120,16 @@ pub spec fn with_lock(seats: [Seat], at: Size, team: Team) -> [Seat] {
 pub fn unlocked(teams: Split, ids: [Int], judge: Judge) -> Split {
   claim result.players() == teams.players() and result.team_count == teams.team_count
   claim is_unlocking(result.seats, teams.seats, ids)
+  claim staying.are_keepers_bunched(teams) or staying.has_same_sides(result, teams)
 
   draft = teams.seats.map(seat => Seat {
     ..seat,
     is_locked: seat.is_locked and not ids.has(seat.player.id),
   })
 
+  proof staying.locks_matter_only_to_bunched_keepers(draft, teams)
+
+  // The draft's sizes are even already, so mending has no cause to release a lock.
+  prove is_alternative(draft, draft, teams.team_count)
   Split.from_draft(draft, teams.team_count, seats => judge.cost(seats))
 }

@@ -265,6 +265,11 @@ pub fn Matchday.unlock(edit self, ids: [Int], edit rng: Rng) {
     every offer in @offers { is_unlocking(offer.seats, before.seats, ids) }
   }
 
+  // Nobody moves, unless the locks were keeping a keeper from an empty goal.
+  claim if (old self).teams() is some(before) and not staying.are_keepers_bunched(before) {
+    staying.has_same_sides(@offers[@chosen], before)
+  }
+
   after = fitting.unlocked(@teams() else return, ids, @club.judge())
   self = @around(after, copy @club, edit rng)
 }

@@ -12,6 +12,11 @@ pub spec fn moves_nobody(after: [Seat], before: [Seat]) -> Bool {
   }
 }
 
+// The same, for two splits of one list of players.
+pub spec fn has_same_sides(after: Split, before: Split) -> Bool {
+  after.seats.map(seat => seat.team) == before.seats.map(seat => seat.team)
+}
+
 // Whether these seats have the players in teams that keep the rules, with everyone who was in
 // `before` left as they were.
 pub spec fn is_undisturbed(seats: [Seat], players: [Player], before: Split) -> Bool {
@@ -96,6 +101,22 @@ pub proof fn a_latecomer_fits_in(players: [Player], late: Size, before: Split) {
 pub spec fn are_keepers_bunched(teams: Split) -> Bool {
   (any team in 0..teams.team_count { keeper_count(teams.seats, team) >= 2 })
     and any team in 0..teams.team_count { keeper_count(teams.seats, team) == 0 }
+}
+
+pub proof fn locks_matter_only_to_bunched_keepers(seats: [Seat], before: Split) {
+  require seats.size == before.seats.size
+  require every at, seat in before.seats {
+    seats[at].player == seat.player and seats[at].team == seat.team
+  }
+
+  claim seating.is_everyone_placed(seats, before.team_count)
+  claim seating.are_sizes_even(seats, before.team_count)
+  claim are_keepers_bunched(before) or seating.keeps_rules(seats, before.team_count)
+
+  prove every team in 0..4 { team_size(seats, team) == team_size(before.seats, team) }
+  prove every team in 0..4 {
+    keeper_count(seats, team) == keeper_count(before.seats, team)
+  }
 }
 
 spec fn smallest_team(teams: Split) -> Team {
