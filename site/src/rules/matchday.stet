@@ -286,7 +286,9 @@ pub fn Matchday.swap(edit self, swaps: [Swap], edit rng: Rng) {
 
 pub fn Matchday.kick_off(edit self, kickoff: Kickoff) {
   claim identical(@club, old @club) and @teams() == (old self).teams()
-  claim @offers.is_empty() or @kickoff == kickoff
+  claim if not (old @offers).is_empty() {
+    @offers == [(old @offers)[old @chosen]] and @kickoff == kickoff
+  }
 
   self = Matchday { club: @club, offers: [@teams() else return], kickoff }
 }
