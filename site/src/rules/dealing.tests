@@ -17,13 +17,13 @@ fn offers_for(
 }
 
 test "twenty-odd players get three close and different splits" {
-  count = each(20, 21, 23, 26)
+  count = each(20..=26)
   players = sample.players()[..count]
   judge = Judge(players, 2, :plays, [])
   offers = offers_for(players, 2)
   expect offers.size == 3
   for at, offer in offers {
-    expect judge.gap_percent(offer.seats) <= 4
+    expect judge.gap_percent(offer.seats) <= 4 and is_within(4, offer)
     expect offers[..at].all(other => 4 * difference.players_moved(offer, other) >= count)
     teams = judge.strengths(offer.seats)
     expect Position.all.all(
