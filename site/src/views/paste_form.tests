@@ -16,6 +16,13 @@ test "a line with a digit in its name is quoted and refused" {
   expect tab.has_text(css(".refusal"), "“{line}”") and tab.is_disabled("Add 0 players")
 }
 
+test "ratings from a Chinese, Arabic or Hindi keyboard aren't taken for a name" {
+  line = each("Ann，８，３，６", "Bo، ٨، ٣، ٦", "Cy ८ ३ ६")
+  tab = open_list(line)
+  expect tab.count(css(".refusal")) == 1
+  expect tab.has_text(css(".refusal"), "“{line}”") and tab.is_disabled("Add 0 players")
+}
+
 test "a name with a digit can still be typed, and outlasts a reload" {
   tab = open_tab("/roster")
   tab.click("Add player")
