@@ -16,8 +16,9 @@ pub type Reading {
   // The display shows names whole, so none of them may hold a rating.
   claim every player in @players { is_free_of_digits(player.name) }
 
+// A digit is 0 to 9 in any script, such as 8, ８ or ٨.
 spec fn is_free_of_digits(name: Str) -> Bool {
-  every byte in name.bytes { not ('0' <= byte <= '9') }
+  every character in name.chars { not unicode.is_digit(character) }
 }
 
 // Names that are on the roster already, or earlier in the list, are `repeated`.
