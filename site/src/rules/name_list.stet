@@ -115,6 +115,6 @@ fn position_named(cell: Str) -> Position? {
   }
 }
 
-fn has_digit(cell: Str) -> Bool { cell.bytes.any(byte => digits.has(byte)) }
+fn has_digit(cell: Str) -> Bool { cell.chars.any(character => unicode.is_digit(character)) }
 
 fn rating_in(cell: Str) -> Rating? { Rating.of(try cell.to_int()) }
