@@ -32,6 +32,13 @@ test "a name with a digit can still be typed, and outlasts a reload" {
   expect tab.texts(css(".player")) == ["Sam 2"]
 }
 
+// A list that's copied from a chat may have an invisible word joiner after each marker.
+test "a name that looks like an earlier one is a repeat, and an invisible one is passed over" {
+  tab = open_list("1. Cy\n2. \u{2060}Cy\n3. Mary Jo\n4. Mary  Jo\n5. \u{2060}")
+  tab.click(css("form .primary"))
+  expect tab.texts(css(".player")) == ["Cy", "Mary Jo"]
+}
+
 test "a line with an unknown position or several names is quoted and refused" {
   line = each("Bo, winger", "Ann, Bo, Cy")
   tab = open_list(line)
