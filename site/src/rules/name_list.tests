@@ -71,3 +71,35 @@ test "every form of a good line is read as its player" (
     }
   }
 }
+
+table Unseen  | text: Str {
+  word_joiner | "\u{2060}"
+  zero_width  | "\u{200b}"
+  direction   | "\u{200e}"
+  soft_hyphen | "\u{ad}"
+  order_mark  | "\u{feff}"
+  space       | " "
+  no_break    | "\u{a0}"
+  thin_space  | "\u{2009}"
+}
+
+fn spelled(run: [Unseen]) -> Text { run.map(unseen => unseen.text).join("") }
+
+test "what can't be seen doesn't make a name, whether it's typed, edited or pasted" (
+  before: List<Unseen>,
+  between: List<Unseen>,
+  after: List<Unseen>,
+) {
+  var roster = Roster()
+  read_list("Mary Jo\nMaryjo", roster).add_to(edit roster)
+  expect roster.players.size == 2
+
+  double = "{spelled(before)}Mary {spelled(between)}Jo{spelled(after)}"
+  expect roster.add(Player { id: 0, name: double }) fails :taken
+  expect roster.update(Player { id: 1, name: double }) fails :taken
+  expect read_list(double, roster).repeated.size == 1
+  expect read_list("{double}\nMary Jo", Roster()).repeated == ["Mary Jo"]
+
+  expect roster.add(Player { id: 0, name: spelled(before) }) fails :blank
+  expect read_list("1. {spelled(before)}", roster) == Reading {}
+}
