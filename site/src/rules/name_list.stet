@@ -1,7 +1,7 @@
 // Reads a list of players that's been pasted from a group chat or a spreadsheet.
 import unicode
 import ./player { Player, Position, Rating }
-import ./roster { Roster }
+import ./roster { Roster, name_key }
 
 const digits = ascii_set("0123456789")
 
@@ -33,7 +33,7 @@ pub fn read_list(text: Str, roster: Roster) -> Reading {
   }
 
   var reading = Reading {}
-  var known = Set.of(roster.players.map(player => unicode.name_key(player.name)))
+  var known = Set.of(roster.players.map(player => name_key(player.name)))
   for line in text.lines() {
     cells = cells_in(line)
     if cells.is_empty() { continue }
@@ -42,7 +42,7 @@ pub fn read_list(text: Str, roster: Roster) -> Reading {
       continue
     }
 
-    if known.add(unicode.name_key(player.name)) {
+    if known.add(name_key(player.name)) {
       reading.players.push(player)
     } else {
       reading.repeated.push(player.name)
@@ -91,7 +91,7 @@ fn cells_in(line: Str) -> List<Text> {
     .split(',')
     .list()
     .map(cell => Text(unicode.trim(cell)))
-    .filter(cell => not cell.is_empty())
+    .filter(cell => not name_key(cell).is_empty())
 }
 
 // A sign-up list often has "1." or "-" before each name.

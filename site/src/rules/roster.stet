@@ -57,11 +57,18 @@ fn Roster.find(self, id: Int) -> Size? { @players.find_where(player => player.id
 // Two people with one name couldn't tell from the display which of them was on which team.
 fn Roster.checked_name(self, typed: Str, id: Int) -> Text {
   name = unicode.trim(typed)
-  if name.is_empty() { fail NameProblem.blank }
-  wanted = unicode.name_key(name)
-  if @players.any(other => other.id != id and unicode.name_key(other.name) == wanted) {
+  wanted = name_key(name)
+  if wanted.is_empty() { fail NameProblem.blank }
+  if @players.any(other => other.id != id and name_key(other.name) == wanted) {
     fail NameProblem.taken
   }
 
   name
+}
+
+// Names have the same key if they differ only in capitals, spacing or invisible characters. It's
+// empty if there's nothing to see.
+pub fn name_key(name: Str) -> Text {
+  visible = unicode.split_where(name, unicode.is_default_ignorable).join("")
+  unicode.name_key(unicode.words(visible).join(" "))
 }
