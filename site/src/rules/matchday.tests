@@ -41,6 +41,24 @@ test "a lock outlasts a change in the number of teams, unless its team has gone"
   expect day.offers.map(offer => offer.locks()) == [[(0, 1)], [(0, 1)], [(0, 1)]]
 }
 
+// Two teams of the sample's players, with this many locked on each.
+fn day_with_locks(present: Size, locked: [Size], edit rng: Rng) -> Matchday {
+  var day = dealt_day(present, edit rng)
+  for team, count in locked {
+    for seat in copy day.offers[0].members(team)[..count] {
+      day.lock(seat.player.id, team, edit rng)
+    }
+  }
+
+  day
+}
+
+test "going from two teams of six to four of three keeps three locks on each" {
+  var rng = random.new(each(0..4)), day = day_with_locks(12, [3, 6], edit rng)
+  day.change_club(edit rng, club => club.team_count = 4)
+  expect day.offers[0].locks().map(lock => lock.1).sorted() == [0, 0, 0, 1, 1, 1]
+}
+
 test "a finished game is remembered once, with its latecomers" {
   var rng = random.new(1), day = dealt_day(11, edit rng)
   day.kick_off(noon)
