@@ -41,13 +41,13 @@ test "a lock outlasts a change in the number of teams, unless its team has gone"
   expect day.offers.map(offer => offer.locks()) == [[(0, 1)], [(0, 1)], [(0, 1)]]
 }
 
-// Two teams of the sample's players, with this many locked on each.
-fn day_with_locks(present: Size, locked: [Size], edit rng: Rng) -> Matchday {
+// A team for each number in `locked`, with up to that many of its players locked.
+fn day_with_locks(present: Size, locked: [Int], edit rng: Rng) -> Matchday {
   var day = dealt_day(present, edit rng)
+  day.change_club(edit rng, club => club.team_count = locked.size)
   for team, count in locked {
-    for seat in copy day.offers[0].members(team)[..count] {
-      day.lock(seat.player.id, team, edit rng)
-    }
+    members = day.offers[0].members(team)
+    for seat in members[..min(count, members.size)] { day.lock(seat.player.id, team, edit rng) }
   }
 
   day
@@ -57,6 +57,40 @@ test "going from two teams of six to four of three keeps three locks on each" {
   var rng = random.new(each(0..4)), day = day_with_locks(12, [3, 6], edit rng)
   day.change_club(edit rng, club => club.team_count = 4)
   expect day.offers[0].locks().map(lock => lock.1).sorted() == [0, 0, 0, 1, 1, 1]
+}
+
+// Tries each way to give the teams even sizes.
+fn most_locks_that_fit(before: Split, team_count: TeamCount) -> Int {
+  var most = 0
+  for larger in 0..1 << team_count {
+    sizes =
+      List.filled_by(team_count, team => before.seats.size / team_count + ((larger >> team) & 1))
+    if sizes.sum() != before.seats.size { continue }
+    fitted = List.filled_by(
+      team_count,
+      team => min(sizes[team], before.locks().count(lock => lock.1 == team)),
+    )
+    most = max(most, fitted.sum())
+  }
+
+  most
+}
+
+test "a new number of teams keeps as many locks as any even teams could" {
+  set_time_limit(120s)
+  (from, to) = each((2, 3), (2, 4), (3, 2), (3, 4), (4, 2), (4, 3))
+  var rng = random.new(1)
+  for _ in 0..25 {
+    present = rng.between(8, 12)
+    locked = List.filled_by(from, _ => rng.between(2, 6))
+    var day = day_with_locks(present, locked, edit rng)
+    before = copy day.offers[day.chosen]
+    day.change_club(edit rng, club => club.team_count = to)
+    for offer in day.offers {
+      expect offer.locks().size == most_locks_that_fit(before, to)
+      expect offer.locks().all(lock => before.locks().has(lock))
+    }
+  }
 }
 
 test "a finished game is remembered once, with its latecomers" {
