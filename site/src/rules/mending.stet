@@ -59,10 +59,12 @@ fn even_out(draft: [Seat], team_count: TeamCount, cost: pure fn([Seat]) -> Int) 
       moves = evening_moves(seats, team_count, true)
     }
 
-    // A move that leaves nothing more to mend comes first, so that fewer people change shirts.
+    // The largest team gives up a player first, since a smaller one may turn out to have room for
+    // all its locks. Then a move that leaves nothing more to mend, so that fewer change shirts.
     best = moves.min_by(move => {
       after = moved(seats, move)
-      (not seating.keeps_rules(after, team_count), cost(after))
+      from_size = team_size(seats, seats[move.at].team)
+      (-from_size, not seating.keeps_rules(after, team_count), cost(after))
     })
 
     // This shows that the panic below can't happen.
