@@ -120,10 +120,7 @@ fn longest_streak(
       games: if remembers { games } else { [] },
       seed: 100 * season + week,
     )[0]
-    games.insert(
-      0,
-      game_of(List.filled_by(team_count, team => best.members(team).map(seat => seat.player.id))),
-    )
+    games.insert(0, game_between(best))
     longest = max(longest, history.pairs(players, games).map(pair => pair.streak).max() else 0)
     expect Judge(players, team_count, :plays, []).gap_percent(best.seats) <= widest_gap
   }
@@ -144,4 +141,37 @@ test "over a season, three or four teams stay close while they're mixed" {
   set_time_limit(120s)
   (team_count, widest_gap, longest) = each((3, 5, 6), (4, 8, 7))
   expect longest_streak(each(0..8), true, team_count: team_count, widest_gap: widest_gap) <= longest
+}
+
+// Player 0 is a star and player 1 a beginner, so the easiest way to even teams is to pair them.
+fn club_with_odd_couple(count: Size, seed: Int) -> List<Player> {
+  var rng = random.new(seed), players = List<Player>()
+  for player in sample.players()[..count] {
+    players.push(match player.id {
+      0 => rated(0, player.position, 10, 10, 10)
+      1 => rated(1, player.position, 2, 2, 2)
+      else =>
+        rated(player.id, player.position, 4 + rng.below(3), 4 + rng.below(3), 4 + rng.below(3))
+    })
+  }
+
+  players
+}
+
+fn game_between(teams: Split) -> Game {
+  game_of(List.filled_by(teams.team_count, team => teams.members(team).map(seat => seat.player.id)))
+}
+
+test "the star and the beginner aren't teammates for a whole season" {
+  set_time_limit(120s)
+  players = club_with_odd_couple(26, 20)
+  var games = List<Game>(), times_parted = 0
+  for week in 0..12 {
+    best = offers_for(players, 2, games: games, seed: week)[0]
+    games.insert(0, game_between(best))
+    times_parted += Int(best.seats[0].team != best.seats[1].team)
+    expect is_within(4, best)
+  }
+
+  expect times_parted > 0
 }
