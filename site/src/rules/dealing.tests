@@ -175,3 +175,29 @@ test "the star and the beginner aren't teammates for a whole season" {
 
   expect times_parted > 0
 }
+
+// It deals with players 0 and 1 locked apart, and no history.
+fn can_part_couple_closely(players: [Player], seed: Int) -> Bool {
+  var rng = random.new(seed)
+  seats = players.map(player => Seat { player, team: player.id % 2, is_locked: player.id < 2 })
+  is_within(4, more_offers(split_of(seats), [], Judge(players, 2, :plays, []), edit rng)[0])
+}
+
+test "two who've been together for twelve games are parted, wherever close teams could do it" {
+  set_time_limit(120s)
+  games = List.filled(12, game_of([[0, 1], []]))
+  var times_possible = 0
+  for seed in 0..42 {
+    players = club_with_odd_couple(20 + seed % 7, seed)
+    best = offers_for(players, 2, games: games, seed: seed)[0]
+
+    // Parting them is never worth a lopsided game.
+    expect is_within(8, best)
+    if can_part_couple_closely(players, seed) {
+      times_possible += 1
+      expect best.seats[0].team != best.seats[1].team
+    }
+  }
+
+  expect 0 < times_possible < 42
+}
