@@ -63,14 +63,14 @@ fn Judge.staleness(self, seats: [Seat]) -> Int {
   cost
 }
 
-// Some repeats can't be avoided, so it's the long streaks that cost the most.
+// Some repeats can't be avoided, so it's the long streaks that cost the most. The cost keeps
+// rising, or two players who happen to balance each other would never be parted.
 table streak_cost(streak: Int) -> Int {
   1    => 1
   2    => 4
   3    => 14
   4    => 60
-  5    => 200
-  else => 400
+  else => 200 * (streak - 4)
 }
 
 pub fn Judge.regular_pairs(self) -> Size { @pairs.count(pair => pair.is_regular()) }
