@@ -1,5 +1,5 @@
-import test_tabs { BrowserTab, css, open_tab }
-import ../visits { open_club, small_club }
+import test_tabs { BrowserTab, css, open_tab, wait }
+import ../visits { open_club, open_teams, small_club }
 
 with test_tabs
 
@@ -27,4 +27,21 @@ test "any other file is refused" {
   choose_file(tab, `{"club": {}}`)
   expect tab.is_visible("That isn't a backup from this page, so nothing has changed.")
   expect tab.count(css(".player")) == 7
+}
+
+test "a restore can still be undone later, if the backup was made during a game" {
+  tab = open_teams(red: ["Di", "Ann"], blue: ["Bo"])
+  for step in ["Play these teams", "Roster", "Save a backup"] { tab.click(step) }
+  wait(13h)
+  if each(false, true) { _ = open_tab("/display") }
+  tab.click("Add player")
+  tab.type("Name", "Hal")
+  tab.click("Save")
+
+  choose_file(tab, tab.downloads()[0].text())
+  tab.click("Replace")
+  wait(2m)
+  expect not tab.is_visible("Edit Hal") and not tab.is_disabled("Undo")
+  tab.click("Undo")
+  expect tab.is_visible("Edit Hal")
 }
