@@ -92,8 +92,18 @@ pub fn step_forward() {
 // During a game, people may already have changed shirts, and have to be told to change back.
 fn return_to(other: Matchday) {
   before = copy @day
-  @saved.set(other)
-  if before.is_playing() and other.is_playing() { report_since(before) } else { clear_news() }
+  @saved.set(brought_up_to_date(other))
+  if before.is_playing() and @day.is_playing() { report_since(before) } else { clear_news() }
+}
+
+// An old game is filed before it's saved. If another tab filed it, this one would lose its Undo.
+fn brought_up_to_date(take earlier: Matchday) -> Matchday {
+  if earlier.is_overdue(Clock.now()) {
+    earlier.finish()
+    toasts.show("That brings back a game that's long over, so it's in the history as it stood.")
+  }
+
+  earlier
 }
 
 fn forget_steps() {
@@ -103,7 +113,10 @@ fn forget_steps() {
 
 pub fn today() -> time.Date { locale.local_date(Clock.now()) else time.date(Clock.now()) }
 
-pub fn replace_all(with_day: Matchday) { change((edit it, _) => it = copy with_day) }
+pub fn replace_all(with_day: Matchday) {
+  replacement = brought_up_to_date(with_day)
+  change((edit it, _) => it = copy replacement)
+}
 
 pub fn load_sample() { replace_all(Matchday(sample.club_on(today()))) }
 
@@ -176,6 +189,6 @@ fn finish_if_overdue() {
   if @day.is_overdue(now) {
     // Another tab may have got there first.
     @saved.change(it => if it.is_overdue(now) { it.finish() })
-    forget_steps()
+    clear_news()
   }
 }

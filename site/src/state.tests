@@ -86,15 +86,14 @@ fn outcome_in(tab: BrowserTab) -> Matchday {
   stored
 }
 
-test "however much time passes, Undo leads back to the start, and Redo to the end" (
-  errands: [Errand; 6],
-) {
+test "however much time passes, Undo leads back to the start, and Redo to the end" {
   set_time_limit(120s)
   tab = open_teams(red: ["Di", "Ann"], blue: ["Bo"])
   start = outcome_in(tab)
   tab.click("Play these teams")
-  var end = outcome_in(tab)
-  for errand in errands {
+  var end = outcome_in(tab), rng = random.new(each(0..20))
+  for _ in 0..8 {
+    errand = Errand.all[rng.below(Errand.all.size)]
     match errand {
       :play if tab.is_visible("Play these teams") => tab.click("Play these teams")
       :finish if tab.is_visible("Finish game") => tab.click("Finish game")
