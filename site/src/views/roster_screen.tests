@@ -66,6 +66,18 @@ test "an edit closes if another tab removes its player" {
   expect not tab.is_visible(role(:dialog)) and listed(tab) == "Ann Cy Di Ed Fay Gil"
 }
 
+test "a new name doesn't take back a rating that another tab has saved meanwhile" {
+  tab = open_club(small_club(), path: "/roster")
+  tab.click("Edit Ann")
+  other = open_tab("/roster")
+  other.click("Edit Ann")
+  other.type(slider("Attack"), "1")
+  other.click("Save")
+  tab.type("Name", "Anna")
+  tab.click("Save")
+  expect tab.texts(css(".player, .figure"))[..4] == ["Anna", "1", "3", "9"]
+}
+
 test "a new club starts from a pasted list" {
   tab = open_tab("/")
   tab.click("Add my own players")
