@@ -78,6 +78,32 @@ test "a new name doesn't take back a rating that another tab has saved meanwhile
   expect tab.texts(css(".player, .figure"))[..4] == ["Anna", "1", "3", "9"]
 }
 
+fn change_and_save(tab: BrowserTab, field: Size) {
+  match field {
+    0 => tab.type("Name", "Anna")
+    1 => tab.click(role(:button, "Keeper"))
+    else => tab.type(slider(Skill.all[field - 2].label), "1")
+  }
+
+  tab.click("Save")
+}
+
+test "two tabs that edit one player at once keep both changes, and make no other" {
+  (mine, theirs) = (each(0..5), each(0..5))
+  tab = open_club(small_club(), path: "/roster")
+  other = open_tab("/roster")
+  tab.click("Edit Ann")
+  other.click("Edit Ann")
+  change_and_save(other, theirs)
+  change_and_save(tab, mine)
+
+  row = tab.texts(css(".player, .badge .wide-only, .figure"))
+  before = ["Ann", "Forward", "10", "3", "9"]
+  for field, changed in ["Anna", "Keeper", "1", "1", "1"] {
+    expect row[field] == if field == mine or field == theirs { changed } else { before[field] }
+  }
+}
+
 test "a new club starts from a pasted list" {
   tab = open_tab("/")
   tab.click("Add my own players")
