@@ -130,7 +130,12 @@ pub fn add_list(reading: Reading) {
   }
 }
 
-pub fn update_player(player: Player) { change_club(it => it.roster.update(player)) }
+// Another tab may have changed or removed the player since the form was opened.
+pub fn update_player(opened: Player, draft: Player) {
+  change_club(it => if it.roster.get(opened.id) is some(latest) {
+    it.roster.update(latest.with_edit(opened, draft))
+  })
+}
 
 pub fn remove_player(id: Int) { change_club(it => it.roster.remove(id)) }
 

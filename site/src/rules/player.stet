@@ -42,3 +42,14 @@ pub fn Player.rating(self, skill: Skill) -> Rating {
     :stamina => @stamina
   }
 }
+
+// This player, with just the fields that an edit changed between `from` and `to`.
+pub fn Player.with_edit(self, from: Player, to: Player) -> Player {
+  var edited = copy self
+  if to.name != from.name { edited.name = to.name }
+  if to.position != from.position { edited.position = to.position }
+  if to.attack != from.attack { edited.attack = to.attack }
+  if to.defense != from.defense { edited.defense = to.defense }
+  if to.stamina != from.stamina { edited.stamina = to.stamina }
+  edited
+}

@@ -14,11 +14,16 @@ pub view NewPlayerDialog(is_present: Bool, on.close) {
 }
 
 pub view PlayerDialog(start: Player, is_new: Bool = false, on.close) {
+  var opened = start  // `start` itself follows the roster.
   var draft = start
   var problem: NameProblem? = none
 
+  fn save() {
+    if is_new { state.add_player(@draft) } else { state.update_player(@opened, @draft) }
+  }
+
   fn submit() {
-    (if is_new { state.add_player(@draft) } else { state.update_player(@draft) }) catch refusal {
+    save() catch refusal {
       @problem = refusal
       return
     }
