@@ -35,6 +35,20 @@ test "a blank or repeated name is refused, and Cancel changes nothing" {
   expect listed(tab) == "Ann Bo Cy Di Ed Fay Gil"
 }
 
+test "a stray tap outside a form doesn't lose what's been typed in it" {
+  (opener, field) =
+    each(("Add player", "Name"), ("Edit Bo", "Name"), ("Paste a list", "One to a line"))
+  tab = open_club(small_club(), path: "/roster")
+  tab.click(opener)
+  tab.type(field, "Hal")
+  tab.point_at(css("dialog"), -50.0, -20.0)
+  tab.pointer_down()
+  tab.pointer_up()
+  expect tab.count(css("dialog")) == 1 and tab.value(field) == "Hal"
+  tab.press("escape")
+  expect tab.count(css("dialog")) == 0
+}
+
 test "changes to the roster during a game keep its teams to the rules" {
   tab = open_teams(red: ["Fay", "Di", "Ann"], blue: ["Gil", "Cy", "Bo"])
   tab.click("Play these teams")
