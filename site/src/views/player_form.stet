@@ -33,7 +33,8 @@ pub view PlayerDialog(start: Player, is_new: Bool = false, on.close) {
 
   title = if is_new { "Add a player" } else { "Edit player" }
 
-  <dialog.Dialog aria-label={title} on.close={on.close()}>
+  // A stray tap outside mustn't lose the draft.
+  <dialog.AlertDialog aria-label={title} on.close={on.close()}>
     <form on.submit={submit()}>
       <h2>{title}</h2>
       <label>
@@ -78,7 +79,7 @@ pub view PlayerDialog(start: Player, is_new: Bool = false, on.close) {
         <button class="primary">"Save"</button>
       </footer>
     </form>
-  </dialog.Dialog>
+  </dialog.AlertDialog>
 }
 
 table explain(problem: NameProblem) -> Str {

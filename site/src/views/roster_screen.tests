@@ -77,7 +77,7 @@ test "an edit closes if another tab removes its player" {
   other = open_tab("/roster")
   other.click("Edit Bo")
   other.click("Remove")
-  expect not tab.is_visible(role(:dialog)) and listed(tab) == "Ann Cy Di Ed Fay Gil"
+  expect tab.count(css("dialog")) == 0 and listed(tab) == "Ann Cy Di Ed Fay Gil"
 }
 
 test "a new name doesn't take back a rating that another tab has saved meanwhile" {
