@@ -1,4 +1,6 @@
 import test_tabs { css, open_blank_tab, open_tab, role }
+import ./rules/club { Club }
+import ./rules/fixtures { game_of }
 import ./visits { move, names_on, open_club, open_sample, open_teams, small_club }
 
 with test_tabs
@@ -11,6 +13,20 @@ test "the sample club can be tried, and then cleared away" {
   expect tab.address() == "/roster"
   tab.click("Match day")
   expect tab.is_visible("Try it with a sample club")
+}
+
+test "the sample club doesn't replace a history without asking, even if the roster is empty" {
+  var emptied = Club()
+  emptied.games = [game_of([[1], [2]])]
+  tab = open_club(emptied)
+  before = tab.stored(:local, "matchday")
+  tab.click("Try it with a sample club")
+  expect tab.stored(:local, "matchday") == before
+  tab.click("Cancel")
+  expect tab.stored(:local, "matchday") == before
+  tab.click("Try it with a sample club")
+  tab.click("Replace")
+  expect tab.texts(css(".turnout")) == ["21 of 26 · 2 keepers"]
 }
 
 test "ticks are counted, and outlast a reload" {
