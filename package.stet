@@ -5,6 +5,7 @@ limits site
   may connect to self
   // The display view is outside views/, so it has no way to read a rating.
   only site/src/app, site/src/views/ may use site/src/state.stet
+  only site/src/state, site/src/views/backups may use site/src/state.replace_all
   only site/src/state may use Storage
 
 ui site/

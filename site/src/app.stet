@@ -17,6 +17,13 @@ import ./views/roster_screen { RosterScreen }
 // There's often no signal at a pitch.
 const config = site.Config { offline: site.Offline { files: ["icon.svg"] } }
 
+// No handler wipes out players or games without asking. Restoring has a dialog of its own.
+claim before state.start_afresh() { dialog.confirm returned true }
+
+claim before state.load_sample() {
+  state.has_nothing_to_lose returned true or dialog.confirm returned true
+}
+
 type Command = undo | redo
 
 const commands = [

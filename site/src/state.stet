@@ -113,6 +113,8 @@ fn forget_steps() {
 
 pub fn today() -> time.Date { locale.local_date(Clock.now()) else time.date(Clock.now()) }
 
+pub fn has_nothing_to_lose() -> Bool { @club.roster.players.is_empty() and @club.games.is_empty() }
+
 pub fn replace_all(with_day: Matchday) {
   replacement = brought_up_to_date(with_day)
   change((edit it, _) => it = copy replacement)
