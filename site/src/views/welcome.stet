@@ -1,4 +1,5 @@
 // The first screen, for a club that has no players yet.
+import widgets/dialog
 import ../rules/shirt { Shirt }
 import ../state
 import ./jersey { Jersey }
@@ -12,7 +13,7 @@ pub view Welcome() {
         "position, and mixed up from week to week."
       </p>
       <div class="row">
-        <button class="primary" on.click={state.load_sample()}>"Try it with a sample club"</button>
+        <button class="primary" on.click={try_sample()}>"Try it with a sample club"</button>
         <a class="button" href="/roster">"Add my own players"</a>
       </div>
       <small class="muted">
@@ -38,6 +39,20 @@ pub view Welcome() {
       </li>
     </ol>
   </section>
+}
+
+// A club whose players have all been removed may still have its past games.
+action try_sample() {
+  skip if running
+
+  if state.has_nothing_to_lose() or await dialog.confirm(
+    "Replace your history?",
+    detail: "The sample club's games would take the place of yours.",
+    accept: "Replace",
+    is_destructive: true,
+  ) {
+    state.load_sample()
+  }
 }
 
 view Formation(shirt: Shirt, lines: [Int]) {
