@@ -29,6 +29,19 @@ test "a save that fails leaves what was saved before" {
   expect tab.is_visible("Game on") and names_on(tab, "blue") == ["Bo"]
 }
 
+test "the page says that a game is in the history only if it's been saved there" {
+  is_full = each(false, true)
+  tab = open_teams(red: ["Di", "Ann"], blue: ["Bo"])
+  tab.click("Play these teams")
+  tab.set_storage_full(is_full)
+  tab.click("Finish game")
+  was_promised = tab.is_visible("The game is in the history, and the ticks are cleared.")
+  tab.reload()
+  tab.click("History")
+  expect tab.count(css(".game")) == Int(not is_full)
+  expect was_promised == not is_full
+}
+
 test "once there's room again, the next change saves those that were missed" {
   tab = open_teams(red: ["Di", "Ann"], blue: ["Bo"])
   tab.click("Play these teams")
