@@ -42,6 +42,23 @@ test "the page says that a game is in the history only if it's been saved there"
   expect was_promised == not is_full
 }
 
+test "every change that can't be saved is warned of, and none is called a success" {
+  taps = [
+    "Gil", "3 teams", "Deal teams", "Lock Di", "Deal again", "Unlock all", "Is a rolling sub",
+    "Play these teams", "Back to splits", "Undo", "Finish game", "Undo", "Redo",
+  ]
+  tab = open_club(small_club())
+  tab.set_storage_full(true)
+  for step in taps {
+    tab.click(step)
+    expect tab.is_visible(unsaved) and tab.count(css("[data-kind=success]")) == 0
+  }
+
+  tab.set_storage_full(false)
+  for step in ["Undo", "Finish game"] { tab.click(step) }
+  expect not tab.is_visible(unsaved) and tab.count(css("[data-kind=success]")) == 1
+}
+
 test "once there's room again, the next change saves those that were missed" {
   tab = open_teams(red: ["Di", "Ann"], blue: ["Bo"])
   tab.click("Play these teams")
