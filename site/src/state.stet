@@ -100,7 +100,7 @@ fn return_to(other: Matchday) {
 fn brought_up_to_date(take earlier: Matchday) -> Matchday {
   if earlier.is_overdue(Clock.now()) {
     earlier.finish()
-    toasts.show("That brings back a game that's long over, so it's in the history as it stood.")
+    toasts.show("That brings back a game that's long over, so it's been finished as it stood.")
   }
 
   earlier
@@ -181,7 +181,11 @@ pub fn reopen() { change((edit it, edit rng) => it.reopen(edit rng)) }
 
 pub fn finish() {
   change((edit it, _) => it.finish())
-  toasts.show("The game is in the history, and the ticks are cleared.", kind: :success)
+  if @saved.has_failed {
+    toasts.show("The game couldn't be saved. To keep it, save a backup in Roster.", kind: :warning)
+  } else {
+    toasts.show("The game is in the history, and the ticks are cleared.", kind: :success)
+  }
 }
 
 task finish_forgotten_game {
