@@ -1,8 +1,8 @@
 // The screen that's held up for everyone. It's given only names and shirts, and package.stet stops
 // it from reaching the page's state or its storage for anything more.
 import icons { Icon }
+import ./jersey { Jersey }
 import ./rules/poster { Lineup }
-import ./views/jersey { Jersey }
 
 pub view Display(teams: List<Lineup>) {
   <main class="display dark">

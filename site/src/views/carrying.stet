@@ -1,9 +1,9 @@
 // Dragging a player from one pitch to another, which does the same as their menu's Move.
 import browser
 import extra/sortable/dragging
+import ../jersey { Jersey }
 import ../rules/seating { Seat, Team }
 import ../state
-import ./jersey { Jersey }
 
 pub var carried: Seat? = none
 

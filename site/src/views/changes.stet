@@ -1,10 +1,10 @@
 // Who has joined, left or moved since the teams were dealt, and the swaps that would even them out.
 import icons { Icon }
+import ../jersey { Jersey }
 import ../rules/split { Split }
 import ../rules/swapping { Plan }
 import ../rules/transfers { Transfer }
 import ../state
-import ./jersey { Jersey }
 
 pub view Changes(teams: Split) {
   live plans = swapping.plans(teams, state.judge)

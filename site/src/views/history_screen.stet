@@ -1,9 +1,9 @@
 // Past games, and the pairs that the next deal will try hardest to part.
 import icons { Icon }
 import locale
+import ../jersey { Jersey }
 import ../rules/history { Game, Side, games_remembered, regular_streak }
 import ../state
-import ./jersey { Jersey }
 
 const pairs_shown = 9
 

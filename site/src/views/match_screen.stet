@@ -1,12 +1,12 @@
 // Match day: who's here on one side, and the teams on the other.
 import icons { Icon }
 import widgets/tabs
+import ../jersey { Jersey }
 import ../rules/seating { max_teams }
 import ../rules/split { Split }
 import ../state
 import ./attendance { Attendance }
 import ./comparison { Comparison }
-import ./jersey { Jersey }
 import ./offers { Offers, Verdict }
 import ./pitches { Pitches }
 import ./welcome { Welcome }

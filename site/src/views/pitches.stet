@@ -1,13 +1,13 @@
 // Each team on a pitch of its own, with its lines level with the other teams'.
 import icons { Icon }
 import widgets/menus
+import ../jersey { Jersey }
 import ../rules/player { Position }
 import ../rules/seating { Seat, Team }
 import ../rules/shirt { Shirt }
 import ../rules/split { Split }
 import ../state
 import ./carrying { CarriedShirt }
-import ./jersey { Jersey }
 import ./token { Token }
 
 pub view Pitches(teams: Split) {

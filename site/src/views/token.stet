@@ -2,10 +2,10 @@
 // name opens a menu.
 import icons { Icon }
 import widgets/menus
+import ../jersey { Jersey }
 import ../rules/seating { Seat }
 import ../state
 import ./carrying
-import ./jersey { Jersey }
 
 pub view Token(seat: Seat) {
   fn toggle_lock() {

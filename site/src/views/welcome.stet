@@ -1,8 +1,8 @@
 // The first screen, for a club that has no players yet.
 import widgets/dialog
+import ../jersey { Jersey }
 import ../rules/shirt { Shirt }
 import ../state
-import ./jersey { Jersey }
 
 pub view Welcome() {
   <section class="welcome">
