@@ -278,6 +278,7 @@ pub fn Matchday.swap(edit self, swaps: [Swap], edit rng: Rng) {
   claim is_rearranged(self, old self)
   claim if (old self).teams() is some(before) {
     swapping.moves_only(swaps, @offers[@chosen], before)
+      and (swaps.size != 1 or swapping.is_made(swaps[0], @offers[@chosen], before))
       and every offer in @offers { dealing.is_redeal(offer, before) }
   }
 

@@ -27,6 +27,12 @@ pub fn Roster.get(self, id: Int) -> Player? { @players.first_where(player => pla
 
 // The player is given a new id, whatever theirs was.
 pub fn Roster.add(edit self, player: Player) {
+  claim if fails { identical(self, old self) }
+  claim if succeeds {
+    @players
+      == old @players + [Player { ..player, id: old @next_id, name: unicode.trim(player.name) }]
+  }
+
   name = @checked_name(player.name, @next_id)
   @players.push(Player { ..player, id: @next_id, name })
   @next_id += 1
@@ -34,12 +40,26 @@ pub fn Roster.add(edit self, player: Player) {
 
 // Changes everything about a player except whether they're here.
 pub fn Roster.update(edit self, player: Player) {
+  claim @players.size == (old @players).size
+  claim every place, before in old @players {
+    @players[place]
+      == if succeeds and before.id == player.id {
+        Player { ..player, name: unicode.trim(player.name), is_present: before.is_present }
+      } else {
+        before
+      }
+  }
+
   at = @find(player.id) else return
   name = @checked_name(player.name, player.id)
   @players[at] = Player { ..player, name, is_present: @players[at].is_present }
 }
 
-pub fn Roster.remove(edit self, id: Int) { _ = @players.remove(@find(id) else return) }
+pub fn Roster.remove(edit self, id: Int) {
+  claim @players == (old @players).filter(player => player.id != id)
+
+  _ = @players.remove(@find(id) else return)
+}
 
 pub fn Roster.set_present(edit self, ids: [Int], is_present: Bool) {
   claim @players.size == (old @players).size

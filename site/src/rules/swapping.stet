@@ -37,6 +37,7 @@ pub fn plans(teams: Split, judge: Judge) -> List<Plan> {
 pub fn swapped(take teams: Split, swaps: [Swap]) -> Split {
   claim dealing.is_redeal(result, old teams)
   claim moves_only(swaps, result, old teams)
+  claim if swaps.size == 1 { is_made(swaps[0], result, old teams) }
 
   for (one, other) in swaps {
     if teams.find(one) is some(first)
@@ -55,6 +56,15 @@ pub spec fn moves_only(swaps: [Swap], after: Split, before: Split) -> Bool {
     after.seats[at] == seat
       or any swap in swaps { swap.0 == seat.player.id or swap.1 == seat.player.id }
   }
+}
+
+// Whether the two have changed sides, if they were free to.
+pub spec fn is_made(swap: Swap, after: Split, before: Split) -> Bool {
+  first = before.find(swap.0) else return true
+  second = before.find(swap.1) else return true
+  not before.can_swap(first, second)
+    or (after.seats.get(first)?.team == before.seats[second].team
+      and after.seats.get(second)?.team == before.seats[first].team)
 }
 
 fn Plan.gains_on(self, other: Plan) -> Bool {
