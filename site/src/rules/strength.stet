@@ -35,7 +35,7 @@ pub fn measure(seats: [Seat], team_count: TeamCount, extra: ExtraPlayer) -> List
   var teams = List.filled(team_count, Strength {})
   for seat in seats { teams[seat.team].add(seat.player) }
 
-  on_pitch = teams.map(team => team.size).min() else 0
+  on_pitch = teams.map(team => team.size).min() else panic("there are teams")
   if extra == :rotates and on_pitch > 0 {
     for edit team in teams {
       for edit sum in team.skills { sum = rounded(sum * on_pitch, team.size) }
@@ -77,7 +77,7 @@ pub fn spread(teams: [Strength], figure: fn(Strength) -> Int) -> Int {
 pub fn gap_percent(teams: [Strength]) -> Int {
   var widest = 0
   for skill in Skill.all {
-    best = teams.max_by(team => team.skill(skill))?.skill(skill) else 0
+    best = teams.map(team => team.skill(skill)).max() else panic("there are teams")
     if best > 0 {
       widest = max(widest, (100 * spread(teams, team => team.skill(skill))).ceil_div(best))
     }

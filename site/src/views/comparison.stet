@@ -63,7 +63,7 @@ view Allowance(strengths: List<Strength>) {
 }
 
 fn allowance_text(strengths: [Strength]) -> Text {
-  smallest = strengths.map(team => team.size).min() else 0
+  smallest = strengths.map(team => team.size).min() else panic("there are teams")
   var larger = List<Text>()
   for at, team in strengths {
     if team.size > smallest { larger.push(state.club.shirts[at].label) }
