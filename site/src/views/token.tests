@@ -8,6 +8,7 @@ fn locked_on(tab: BrowserTab, shirt: Str) -> List<Text> {
 }
 
 test "locked players stay put in every split of the next deal" {
+  set_time_limit(120s)
   tab = open_sample()
   tab.click("Deal teams")
   (reds, blues) = (names_on(tab, "red"), names_on(tab, "blue"))

@@ -45,12 +45,13 @@ pub view Welcome() {
 action try_sample() {
   skip if running
 
-  if state.has_nothing_to_lose() or await dialog.confirm(
-    "Replace your history?",
-    detail: "The sample club's games would take the place of yours.",
-    accept: "Replace",
-    is_destructive: true,
-  ) {
+  if state.has_nothing_to_lose()
+      or await dialog.confirm(
+        "Replace your history?",
+        detail: "The sample club's games would take the place of yours.",
+        accept: "Replace",
+        is_destructive: true,
+      ) {
     state.load_sample()
   }
 }
