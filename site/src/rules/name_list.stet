@@ -15,6 +15,8 @@ pub type Reading {
 }
   // The display shows names whole, so none of them may hold a rating.
   claim every player in @players { is_free_of_digits(player.name) }
+  // The roster trims a name, which leaves these as they are.
+  claim every player in @players { unicode.trim(player.name) == player.name }
 
 // A digit is 0 to 9 in any script, such as 8, ８ or ٨.
 spec fn is_free_of_digits(name: Str) -> Bool {
