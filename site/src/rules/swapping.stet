@@ -62,9 +62,11 @@ pub spec fn moves_only(swaps: [Swap], after: Split, before: Split) -> Bool {
 pub spec fn is_made(swap: Swap, after: Split, before: Split) -> Bool {
   first = before.find(swap.0) else return true
   second = before.find(swap.1) else return true
-  not before.can_swap(first, second)
-    or (after.seats.get(first)?.team == before.seats[second].team
-      and after.seats.get(second)?.team == before.seats[first].team)
+  (one, other) = (before.seats[first], before.seats[second])
+  one.is_locked
+    or other.is_locked
+    or one.player.is_keeper() != other.player.is_keeper()
+    or (after.seats.get(first)?.team == other.team and after.seats.get(second)?.team == one.team)
 }
 
 fn Plan.gains_on(self, other: Plan) -> Bool {
