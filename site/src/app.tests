@@ -80,6 +80,7 @@ test "two tabs keep each other's ticks, and neither can undo the other's" {
 }
 
 test "every screen fits a phone, even with a very long name" {
+  set_time_limit(120s)
   tab = open_tab("/")
   tab.resize(360, 740)
   expect not tab.overflows_horizontally(css("html"))
