@@ -67,3 +67,9 @@ pub fn move(tab: BrowserTab, name: Str, shirt: Str) {
   tab.click("Move {name}")
   tab.click("Move to {shirt} and lock")
 }
+
+// Gives a file to the roster's Restore button.
+pub fn choose_file(tab: BrowserTab, text: Str) {
+  tab.add_file("club.json", "application/json", text.bytes)
+  tab.type(css("input[type=file]"), "club.json")
+}

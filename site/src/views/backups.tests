@@ -1,12 +1,7 @@
-import test_tabs { BrowserTab, css, open_tab, wait }
-import ../visits { open_club, open_teams, small_club }
+import test_tabs { css, open_tab, wait }
+import ../visits { choose_file, open_club, open_teams, small_club }
 
 with test_tabs
-
-fn choose_file(tab: BrowserTab, text: Str) {
-  tab.add_file("club.json", "application/json", text.bytes)
-  tab.type(css("input[type=file]"), "club.json")
-}
 
 test "a backup carries the club to another browser, once that's confirmed" {
   tab = open_club(small_club(), path: "/roster")

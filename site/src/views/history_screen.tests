@@ -1,6 +1,6 @@
 import test_tabs { css, open_tab, wait }
 import ../rules/fixtures { game_of }
-import ../visits { open_club, open_sample, open_teams, small_club }
+import ../visits { choose_file, open_club, open_sample, open_teams, small_club }
 
 with test_tabs
 
@@ -47,4 +47,14 @@ test "the newest game comes first, and Forget takes only its own" {
   tab.click("Forget the game of Feb 15, 2027")
   days = ["March 1", "February 22", "February 8", "February 1", "January 25"]
   expect tab.texts(css(".game h2")) == days.map(day => "Monday, {day}, 2027")
+}
+
+test "of two games that share an id, Forget takes only the one that's tapped" {
+  games = ["2027-01-07", "2026-12-31"].map(day => "\{\"id\": 1, \"day\": \"{day}\", \"sides\": []}")
+  tab = open_tab("/roster")
+  choose_file(tab, "\{\"fair_team_picker\": \{\"club\": \{\"games\": [{games.join(", ")}]}}}")
+  for step in ["Replace", "History", "Forget the game of Dec 31, 2026"] { tab.click(step) }
+  expect tab.texts(css(".game h2")) == ["Thursday, January 7, 2027"]
+  tab.reload()
+  expect tab.texts(css(".game h2")) == ["Thursday, January 7, 2027"]
 }
