@@ -1,6 +1,5 @@
-import json
 import test_tabs { BrowserTab, css, open_blank_tab, open_tab, wait }
-import ./visits { names_on, open_club, open_teams, small_club }
+import ./visits { names_on, open_club, open_teams, saved_day, small_club }
 
 with test_tabs
 
@@ -111,7 +110,7 @@ type Errand = play | finish | tick | undo | redo | sleep_on_it
 
 // The roster's ticks, the teams and the history, as they'd be once any game had been filed.
 fn outcome_in(tab: BrowserTab) -> Matchday {
-  var stored = json.decode<Matchday>(tab.stored(:local, "matchday") else panic("a club is saved"))
+  var stored = saved_day(tab)
   stored.finish()
   stored
 }

@@ -73,3 +73,7 @@ pub fn choose_file(tab: BrowserTab, text: Str) {
   tab.add_file("club.json", "application/json", text.bytes)
   tab.type(css("input[type=file]"), "club.json")
 }
+
+pub fn saved_day(tab: BrowserTab) -> Matchday {
+  json.decode<Matchday>(tab.stored(:local, "matchday") else panic("a club is saved"))
+}

@@ -1,6 +1,8 @@
+import json
 import test_tabs { css, open_tab, wait }
 import ../rules/fixtures { game_of }
-import ../visits { choose_file, open_club, open_sample, open_teams, small_club }
+import ../rules/matchday { Matchday }
+import ../visits { choose_file, open_club, open_sample, open_teams, saved_day, small_club }
 
 with test_tabs
 
@@ -57,4 +59,22 @@ test "of two games that share an id, Forget takes only the one that's tapped" {
   expect tab.texts(css(".game h2")) == ["Thursday, January 7, 2027"]
   tab.reload()
   expect tab.texts(css(".game h2")) == ["Thursday, January 7, 2027"]
+}
+
+// Games may share an id, their players or both, and another may be filed just before the tap.
+test "whatever the history, Forget leaves every other game as it was" {
+  set_time_limit(120s)
+  kinds = [game_of([[0], [1]]), game_of([[2], [3]]), Game { ..game_of([[0], [1]]), id: 1 }]
+  (tapped, is_stale) = (each(0..3), each(false, true))
+  var club = small_club()
+  club.games = [kinds[0], kinds[each(0..3)], kinds[each(0..3)]]
+  tab = open_club(club, path: "/history")
+  if is_stale {
+    club.games.insert(0, game_of([[4], [5]]))
+    tab.store(:local, "matchday", json.encode(Matchday(club)), is_heard: false)
+  }
+
+  tab.click(css(".game:nth-of-type({tapped + 1}) button"))
+  _ = club.games.remove(tapped + Int(is_stale))
+  expect saved_day(tab).club == club
 }
