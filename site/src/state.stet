@@ -7,6 +7,7 @@ import time
 import extra/undo { History }
 import widgets/toasts
 import ./rules/club { Club }
+import ./rules/history { Game }
 import ./rules/matchday { Kickoff, Matchday }
 import ./rules/name_list { Reading }
 import ./rules/player { Player }
@@ -151,7 +152,9 @@ pub fn set_shirt(team: Team, shirt: Shirt) { change_club(it => it.set_shirt(team
 
 pub fn set_extra_player(extra: ExtraPlayer) { change_club(it => it.extra_player = extra) }
 
-pub fn forget_game(id: Int) { change_club(it => it.games.retain(game => game.id != id)) }
+pub fn forget_game(game: Game, newer_copies: Size) {
+  change_club(it => it.forget(game, newer_copies))
+}
 
 pub fn deal() { change((edit it, edit rng) => it.deal(edit rng)) }
 

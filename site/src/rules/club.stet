@@ -62,3 +62,26 @@ pub fn Club.remember(edit self, teams: Split, day: time.Date) {
 
   @games.insert(0, Game { id: 1 + (@games.first()?.id else 0), day, sides })
 }
+
+// Forgets the copy of this game that has `newer_copies` of it above. Its place in the list wouldn't
+// do, since another tab may have filed or forgotten a game.
+pub fn Club.forget(edit self, game: Game, newer_copies: Size) {
+  spec before = old @games
+  claim identical(self, Club { ..old self, games: @games })
+  claim @games == before or any at, gone in before {
+    gone == game and @games == before[..at] + before[at + 1..]
+  }
+
+  claim every at, other in before {
+    if other == game and history.newer_copies(before, at) == newer_copies {
+      @games.size == before.size - 1
+    }
+  }
+
+  for at in 0..@games.size {
+    if @games[at] == game and history.newer_copies(@games, at) == newer_copies {
+      _ = @games.remove(at)
+      return
+    }
+  }
+}

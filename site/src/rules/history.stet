@@ -13,9 +13,18 @@ pub const regular_streak = 3
 // A name is kept beside its id, so that a game still reads well once someone has left the roster.
 pub data Member { key id: Int, name: Text }
 pub data Side { shirt: Shirt, members: List<Member> }
-pub data Game { key id: Int, day: time.Date, sides: List<Side> }
+
+// Ids may repeat, and so may whole games, since a backup can be edited by hand.
+pub data Game { id: Int, day: time.Date, sides: List<Side> }
 
 pub Game is Json
+
+// How many games before this one in the list are just the same.
+pub fn newer_copies(games: [Game], at: Size) -> Size {
+  require at < games.size
+
+  games[..at].count(newer => newer == games[at])
+}
 
 // Two players, by their places in a list, who have been teammates for `streak` games running.
 pub data Pair { first: Size, second: Size, streak: Int }

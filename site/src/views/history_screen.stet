@@ -21,7 +21,10 @@ pub view HistoryScreen() {
       </div>
     } else {
       <RegularPairs/>
-      for game in state.club.games { <PastGame game={game}/> }
+      games = state.club.games
+      for at, game in games key (game.id, games[..at].count(newer => newer.id == game.id)) {
+        <PastGame game={game} on.forget={state.forget_game(game, history.newer_copies(games, at))}/>
+      }
     }
   </div>
 }
@@ -57,14 +60,14 @@ view RegularPairs() {
   </section>
 }
 
-view PastGame(game: Game) {
+view PastGame(game: Game, on.forget) {
   <article class="panel game">
     <header>
       <h2>{locale.date(game.day, style: :full)}</h2>
       <button
         class="ghost small"
         aria-label="Forget the game of {locale.date(game.day)}"
-        on.click={state.forget_game(game.id)}
+        on.click={on.forget()}
       >
         <Icon name={icons.eraser}/>"Forget"
       </button>
