@@ -35,7 +35,23 @@ pub fn open_club(club: Club, path: Str = "/") -> BrowserTab {
 
 // Opens the small club with just these players here, and this split on offer.
 pub fn open_teams(red: [Str] = [], blue: [Str] = []) -> BrowserTab {
-  var club = small_club()
+  open_split(small_club(), red, blue)
+}
+
+// Opens a club of nine who are all alike, with this split on offer.
+pub fn open_equals(
+  red: [Str] = ["Ann", "Bo", "Cy", "Di"],
+  blue: [Str] = ["Ed", "Flo", "Gus", "Hal"],
+) -> BrowserTab {
+  var club = Club()
+  for name in ["Ann", "Bo", "Cy", "Di", "Ed", "Flo", "Gus", "Hal", "Ivy"] {
+    club.roster.add(Player { id: 0, name }) catch _ { panic("the names differ") }
+  }
+
+  open_split(club, red, blue)
+}
+
+fn open_split(take club: Club, red: [Str], blue: [Str]) -> BrowserTab {
   for player in copy club.roster.players {
     club.roster.set_present([player.id], red.has(player.name) or blue.has(player.name))
   }
@@ -76,4 +92,13 @@ pub fn choose_file(tab: BrowserTab, text: Str) {
 
 pub fn saved_day(tab: BrowserTab) -> Matchday {
   json.decode<Matchday>(tab.stored(:local, "matchday") else panic("a club is saved"))
+}
+
+// Has these taps made as if in another tab, which this one hasn't heard from yet.
+pub fn tap_unheard(tab: BrowserTab, steps: [Str]) {
+  before = tab.stored(:local, "matchday")
+  for step in steps { tab.click(step) }
+  after = tab.stored(:local, "matchday")
+  tab.store(:local, "matchday", before)
+  tab.store(:local, "matchday", after, is_heard: false)
 }

@@ -1,5 +1,7 @@
 import test_tabs { css, role, wait }
-import ../visits { names_on, open_club, open_sample, open_teams, small_club }
+import ../visits {
+  names_on, open_club, open_equals, open_sample, open_teams, tap_unheard, small_club,
+}
 
 with test_tabs
 
@@ -88,4 +90,13 @@ test "a game that nobody finishes is over after twelve hours" {
   expect tab.is_visible("Game on")
   wait(61m)
   expect tab.texts(css(".turnout")) == ["0 of 7 · 0 keepers"]
+}
+
+test "a new number of teams doesn't disturb a game that another tab has started" {
+  tab = open_equals()
+  tap_unheard(tab, ["Play these teams"])
+  tab.click("3 teams")
+  expect tab.is_visible("Game on") and tab.count(css(".pitch")) == 2
+  expect names_on(tab, "red") == ["Ann", "Bo", "Cy", "Di"]
+  expect names_on(tab, "blue") == ["Ed", "Flo", "Gus", "Hal"]
 }
