@@ -164,9 +164,13 @@ fn first_split(club: Club, earlier: [Seat]) -> Split {
 pub fn Matchday.set_club(edit self, take club: Club, edit rng: Rng) {
   claim identical(@club, old club)
   claim @offers.is_empty() == ((old @offers).is_empty() or not has_enough_players(@club))
-  claim if not @offers.is_empty() and @club.team_count == old @club.team_count {
+
+  // A game goes on, with as many teams, for as long as there's a player for each.
+  claim if old @kickoff is none or (old club).roster.present().size >= old @club.team_count {
     @kickoff == old @kickoff
   }
+
+  claim if old @kickoff is not none { @club.team_count == old @club.team_count }
 
   // Every offer has the locks that the chosen one had, unless no even teams could.
   claim if (old self).teams() is some(before)
