@@ -26,6 +26,8 @@ pub Club is Json
 
 pub fn Club.new(is_sample: Bool = false) -> Club { Club { is_sample } }
 
+pub spec fn Club.with_team_count(self, team_count: TeamCount) -> Club { Club { ..self, team_count } }
+
 // A judge for splits of the players who are here.
 pub fn Club.judge(self) -> Judge { Judge(@roster.present(), @team_count, @extra_player, @games) }
 

@@ -161,16 +161,21 @@ fn first_split(club: Club, earlier: [Seat]) -> Split {
 }
 
 // Takes any change to the club, such as a tick or a new rating, and brings the teams into line.
+// The number of teams can't change during a game, which would have to be dealt again.
 pub fn Matchday.set_club(edit self, take club: Club, edit rng: Rng) {
-  claim identical(@club, old club)
+  spec wanted = if old @kickoff is none {
+    old club
+  } else {
+    (old club).with_team_count(old @club.team_count)
+  }
+
+  claim identical(@club, wanted)
   claim @offers.is_empty() == ((old @offers).is_empty() or not has_enough_players(@club))
 
-  // A game goes on, with as many teams, for as long as there's a player for each.
+  // A game goes on for as long as there's a player for each team.
   claim if old @kickoff is none or (old club).roster.present().size >= old @club.team_count {
     @kickoff == old @kickoff
   }
-
-  claim if old @kickoff is not none { @club.team_count == old @club.team_count }
 
   // Every offer has the locks that the chosen one had, unless no even teams could.
   claim if (old self).teams() is some(before)
@@ -187,6 +192,7 @@ pub fn Matchday.set_club(edit self, take club: Club, edit rng: Rng) {
     moves_nobody(after.seats, before.seats)
   }
 
+  if @is_playing() { club.team_count = @club.team_count }
   self = match @teams() {
     some(teams) if has_enough_players(club) => if club.team_count == teams.team_count {
       @around(fitting.refitted(teams, club.roster.present(), club.judge()), club, edit rng)
