@@ -38,13 +38,14 @@ pub fn open_teams(red: [Str] = [], blue: [Str] = []) -> BrowserTab {
   open_split(small_club(), red, blue)
 }
 
-// Opens a club of nine who are all alike, with this split on offer.
+// Opens a club whose players are all alike, with this split on offer.
 pub fn open_equals(
   red: [Str] = ["Ann", "Bo", "Cy", "Di"],
   blue: [Str] = ["Ed", "Flo", "Gus", "Hal"],
+  away: [Str] = ["Ivy"],
 ) -> BrowserTab {
   var club = Club()
-  for name in ["Ann", "Bo", "Cy", "Di", "Ed", "Flo", "Gus", "Hal", "Ivy"] {
+  for name in red + blue + away {
     club.roster.add(Player { id: 0, name }) catch _ { panic("the names differ") }
   }
 

@@ -1,5 +1,7 @@
+import json
 import test_tabs { BrowserTab, css }
-import ../visits { names_on, open_sample, open_teams }
+import ../rules/matchday { Matchday }
+import ../visits { names_on, open_equals, open_sample, open_teams, saved_day }
 
 with test_tabs
 
@@ -52,4 +54,16 @@ test "the page says when even sizes cost someone their lock" {
   tab.click(css("input[aria-label=Cy]"))
   expect news_on(tab)
     == ["Cy leaves Blue", "Di is unlocked and moves to Blue, to keep the sizes even"]
+}
+
+// Tick all is only offered before the deal, so it's tapped in a tab that hasn't heard of one.
+test "four latecomers at once move nobody" {
+  tab = open_equals(red: ["Ann", "Bo"], blue: ["Cy", "Di"], away: ["Ed", "Flo", "Gus", "Hal"])
+  tab.click("Play these teams")
+  started = saved_day(tab)
+  tab.store(:local, "matchday", json.encode(Matchday(started.club)))
+  tab.store(:local, "matchday", json.encode(started), is_heard: false)
+  tab.click("Tick all")
+  expect tab.texts(css(".head-count")) == ["4 players", "4 players"]
+  expect names_on(tab, "red")[..2] == ["Ann", "Bo"] and names_on(tab, "blue")[..2] == ["Cy", "Di"]
 }
