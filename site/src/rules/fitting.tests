@@ -93,6 +93,30 @@ test "when a latecomer does move others, fewer wouldn't have done" {
   expect times_moved > 0
 }
 
+// Tries every team for each of the latecomers.
+fn can_all_join(late: [Player], seats: [Seat], team_count: TeamCount) -> Bool {
+  player = late.first() else return seating.keeps_rules(seats, team_count)
+  any team in 0..team_count {
+    can_all_join(late[1..], seats + [Seat { player, team }], team_count)
+  }
+}
+
+test "several latecomers at once move nobody, if there's any way to seat them that doesn't" {
+  set_time_limit(120s)
+  (team_count, late_count) = (each(2, 3, 4), each(2, 3, 4))
+  var rng = random.new(1)
+  for _ in 0..1000 {
+    teams = crowded_split(team_count, edit rng)
+    late = List.filled_by(late_count, at => {
+      rated(90 + at, if rng.below(3) == 0 { :keeper } else { :forward }, 7, 7, 7)
+    })
+
+    after = with_players(teams, teams.players() + late)
+    expect after.seats[..teams.seats.size] == teams.seats
+      or not can_all_join(late, teams.seats, team_count)
+  }
+}
+
 test "someone who goes home costs at most one other player their lock" {
   set_time_limit(120s)
   team_count = each(2, 3, 4)
