@@ -3,7 +3,7 @@ import ./forcing { has_same_locks, is_alternative }
 import ./judge { Judge }
 import ./locks { can_keep_locks, has_distinct_ids, is_unlocking, keeps_locks }
 import ./player { Player }
-import ./seating { Seat, Team }
+import ./seating { Seat, Team, TeamCount, keeper_count, team_size }
 import ./split { Split }
 import ./staying {
   can_all_stay, has_one_latecomer_at_most, has_latecomers_on, has_room_on, is_undisturbed,
@@ -42,6 +42,7 @@ pub fn refitted(teams: Split, present: [Player], judge: Judge) -> Split {
   best
 }
 
+// Any latecomers whom this team can't take are shared among the others.
 fn with_newcomers_on(team: Team, teams: Split, present: [Player], judge: Judge) -> Split {
   proved require has_distinct_ids(teams.seats)
   claim result.players() == present and result.team_count == teams.team_count
@@ -66,9 +67,62 @@ fn with_newcomers_on(team: Team, teams: Split, present: [Player], judge: Judge) 
     staying.there_is_one_way_to_stay(other, draft, team, teams)
   }
 
-  after = Split.from_draft(draft, teams.team_count, seats => judge.cost(seats))
-  proof locks.mending_keeps_locks(after.seats, draft, teams.seats, teams.team_count)
+  shared = if seating.keeps_rules(draft, teams.team_count) {
+    draft
+  } else {
+    shared_out(draft, teams)
+  }
+
+  after = Split.from_draft(shared, teams.team_count, seats => judge.cost(seats))
+  proof locks.mending_keeps_locks(after.seats, shared, teams.seats, teams.team_count)
   after
+}
+
+// Leaves the first latecomer where the draft has them, and sends each of the others to a team that
+// has room. Keepers go first, to the teams that have fewest.
+fn shared_out(draft: [Seat], before: Split) -> List<Seat> {
+  require seating.is_everyone_placed(draft, before.team_count)
+  proved require every seat in draft {
+    not seat.is_locked or before.find(seat.player.id) is not none
+  }
+
+  claim seating.is_everyone_placed(result, before.team_count) and has_same_locks(result, draft)
+
+  late = List
+    .filled_by(draft.size, at => at)
+    .filter(at => before.find(draft[at].player.id) is none)
+    .sorted_by(at => not draft[at].player.is_keeper())
+
+  var seats: List<Seat> = copy draft
+  var placed = draft.filter(seat => before.find(seat.player.id) is not none)
+  for turn, at in late {
+    if turn > 0 {
+      is_keeper = draft[at].player.is_keeper()
+      ranked = List
+        .filled_by(before.team_count, team => team)
+        .sorted_by(
+          team => (
+            is_full(team, placed, draft.size, before.team_count),
+            if is_keeper { keeper_count(placed, team) } else { 0 },
+            team_size(placed, team),
+          )
+        )
+
+      seats[at].team = ranked[0]
+    }
+
+    placed.push(seats[at])
+  }
+
+  seats
+}
+
+// Whether one more on this team would leave no way to make even teams of `total` players.
+fn is_full(team: Int, placed: [Seat], total: Size, team_count: TeamCount) -> Bool {
+  least = total / team_count
+  sizes = List.filled_by(team_count, other => team_size(placed, other))
+  sizes[team] > least
+    or (sizes[team] == least and sizes.count(size => size > least) >= total % team_count)
 }
 
 fn upheaval(after: Split, before: Split, judge: Judge) -> (Size, Int) {

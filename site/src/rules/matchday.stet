@@ -183,7 +183,7 @@ pub fn Matchday.set_club(edit self, take club: Club, edit rng: Rng) {
     every offer in @offers { keeps_locks(offer.seats, before.seats, @club.team_count) }
   }
 
-  // Nobody changes sides unless the rules demand it. The page ticks latecomers one at a time.
+  // Nobody changes sides unless the rules demand it. Several latecomers at once are only tested.
   claim if (old self).teams() is some(before)
       and @teams() is some(after)
       and after.team_count == before.team_count
