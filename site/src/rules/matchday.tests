@@ -165,3 +165,52 @@ test "after any steps, the offers differ, share their locks, and can be saved" (
 
   expect json.try_decode<Matchday>(json.encode(day)) == day
 }
+
+// Mostly comings and goings, since it takes a few to force a move.
+fn random_step(edit rng: Rng) -> Step {
+  (id, other, team) = (rng.below(12), rng.below(12), rng.below(4))
+  match rng.below(20) {
+    0..=6 => :tick(id, false)
+    7..=9 => :tick(id, true)
+    10 => :remove(id)
+    11 => :reposition(id, Position.all[team])
+    12..=13 => :lock(id, team)
+    14 => :unlock(id)
+    15..=16 => :swap(id, other)
+    17 => :teams(rng.between(2, 4))
+    18 => :kick_off
+    else => :deal
+  }
+}
+
+fn places_in(day: Matchday) -> List<(Int, Team)> {
+  (day.teams() else return []).seats.map(seat => (seat.player.id, seat.team))
+}
+
+test "whatever happens in a game, it's filed once, with each player where they last went unforced" {
+  set_time_limit(120s)
+  var rng = random.new(each(0..60))
+  var day = day_with_locks(9, List.filled(each(2, 3, 4), 1), edit rng)
+  day.kick_off(noon)
+  var expected = Map.of(places_in(day), place => place)
+  while day.is_playing() {
+    before = places_in(day)
+    step = random_step(edit rng)
+    day.take_step(step, edit rng)
+    if step is not (:tick(_, false) | :remove(_)) {
+      for (id, team) in places_in(day).filter(place => not before.has(place)) {
+        expected[id] = team
+      }
+    }
+
+    var ended = json.decode<Matchday>(json.encode(day))
+    ended.finish()
+    expect ended.club.games.size == 1
+    var recorded = List<(Int, Team)>()
+    for team, side in ended.club.games[0].sides {
+      recorded.append(side.members.map(member => (member.id, team)))
+    }
+
+    expect recorded.sorted() == expected.map((id, team) => (id, team)).sorted()
+  }
+}
