@@ -33,18 +33,19 @@ pub live is_unreadable = @saved.is_unreadable
 // Who has joined, left or moved, since the organizer last said that she'd seen it.
 pub var news = List<Transfer>()
 
-fn save<E>(make_change: pure fn(edit Matchday, edit Rng) fails E) fails E {
+fn save<R: Owned, E>(make_change: pure fn(edit Matchday, edit Rng) -> R fails E) -> R fails E {
   // A phone that has just woken may get a tap before its timers have run.
   finish_if_overdue()
 
   before = copy @day
   seed = Random.below(1 << 48)
-  @saved.change(it => {
+  answer = @saved.change(it => {
     var rng = random.new(seed)
     make_change(edit it, edit rng)
   })
 
   if @day != before { @steps.record(before) }
+  answer
 }
 
 // Makes a change after which any news is out of date, such as a new deal.
@@ -54,10 +55,11 @@ fn change(make_change: pure fn(edit Matchday, edit Rng)) {
 }
 
 // Makes a change that the teams outlast, and adds to the news whatever it does to them.
-fn adjust<E>(make_change: pure fn(edit Matchday, edit Rng) fails E) fails E {
+fn adjust<R: Owned, E>(make_change: pure fn(edit Matchday, edit Rng) -> R fails E) -> R fails E {
   before = copy @day
-  save(make_change)
+  answer = save(make_change)
   report_since(before)
+  answer
 }
 
 fn report_since(earlier: Matchday) {
@@ -73,11 +75,18 @@ fn report_since(earlier: Matchday) {
 pub fn clear_news() { @news = [] }
 
 fn change_club<E>(make_change: pure fn(edit Club) fails E) fails E {
-  adjust((edit it, edit rng) => {
+  has_finished = adjust((edit it, edit rng) => {
+    was_playing = it.is_playing()
     var changed = copy it.club
     make_change(edit changed)
     it.set_club(changed, edit rng)
+    was_playing and not it.is_playing()
   })
+
+  if has_finished {
+    toasts.show("Too few players are left, so the game is finished.")
+    announce_finish()
+  }
 }
 
 pub fn step_back() {
@@ -184,6 +193,10 @@ pub fn reopen() { change((edit it, edit rng) => it.reopen(edit rng)) }
 
 pub fn finish() {
   change((edit it, _) => it.finish())
+  announce_finish()
+}
+
+fn announce_finish() {
   if @saved.has_failed {
     toasts.show("The game couldn't be saved. To keep it, save a backup in Roster.", kind: :warning)
   } else {

@@ -1,5 +1,5 @@
 import test_tabs { BrowserTab, css, open_blank_tab, open_tab, wait }
-import ./visits { names_on, open_club, open_teams, saved_day, small_club }
+import ./visits { choose_file, names_on, open_club, open_teams, saved_day, small_club }
 
 with test_tabs
 
@@ -91,6 +91,22 @@ test "a game that an earlier version saved goes on where it was" {
   tab.visit("/")
   expect tab.is_visible("Game on") and tab.texts(css(".locked .name")) == ["Di"]
   expect names_on(tab, "white") == ["Ann", "Di"] and names_on(tab, "blue") == ["Bo"]
+}
+
+test "a game that an earlier version saved or backed up is recorded with whoever leaves it" {
+  tab = open_tab("/roster")
+  if each(false, true) {
+    choose_file(tab, "\{\"fair_team_picker\": {earlier_save}}")
+    tab.click("Replace")
+  } else {
+    tab.store(:local, "matchday", earlier_save)
+  }
+
+  for step in ["Match day", css("input[aria-label=Bo]"), "Finish game", "History"] {
+    tab.click(step)
+  }
+
+  expect tab.texts(css(".past-side span")) == ["Ann, Di", "Bo"]
 }
 
 // The timer looks once a minute, so it won't see this game for another twenty seconds.

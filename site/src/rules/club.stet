@@ -3,10 +3,10 @@ import json { Json }
 import time
 import ./history { Game, Member, Side }
 import ./judge { Judge }
+import ./record { Place }
 import ./roster { Roster }
 import ./seating { Team, TeamCount, max_teams }
 import ./shirt { Shirt }
-import ./split { Split }
 import ./strength { ExtraPlayer }
 
 pub type Club {
@@ -26,7 +26,9 @@ pub Club is Json
 
 pub fn Club.new(is_sample: Bool = false) -> Club { Club { is_sample } }
 
-pub spec fn Club.with_team_count(self, team_count: TeamCount) -> Club { Club { ..self, team_count } }
+pub spec fn Club.with_team_count(self, team_count: TeamCount) -> Club {
+  Club { ..self, team_count }
+}
 
 // A judge for splits of the players who are here.
 pub fn Club.judge(self) -> Judge { Judge(@roster.present(), @team_count, @extra_player, @games) }
@@ -43,23 +45,25 @@ pub fn Club.set_shirt(edit self, team: Team, shirt: Shirt) {
   @shirts[team] = shirt
 }
 
-// Whether the game has each of these teams, in its shirt, with all of its players and no others.
-pub spec fn is_record_of(game: Game, teams: Split, shirts: [Shirt; max_teams]) -> Bool {
-  game.sides.size == teams.team_count and every team, side in game.sides {
-    seats = teams.seats.filter(seat => seat.team == team)
-    side.shirt == shirts[team]
-      and side.members == seats.map(seat => Member { id: seat.player.id, name: seat.player.name })
+// Whether the game has each of the club's teams, in its shirt, with these players and no others.
+pub spec fn is_record_of(game: Game, places: [Place], club: Club) -> Bool {
+  game.sides.size == club.team_count and every team, side in game.sides {
+    own = places.filter(place => place.team == team)
+    side.shirt == club.shirts[team]
+      and side.members == own.map(place => Member { id: place.id, name: place.name })
   }
 }
 
-pub fn Club.remember(edit self, teams: Split, day: time.Date) {
+pub fn Club.remember(edit self, places: [Place], day: time.Date) {
   claim identical(self, Club { ..old self, games: @games })
   claim @games.size > 0 and @games[1..] == old @games
-  claim @games[0].day == day and is_record_of(@games[0], teams, @shirts)
+  claim @games[0].day == day and is_record_of(@games[0], places, self)
 
-  sides = List.filled_by(teams.team_count, team => Side {
+  sides = List.filled_by(@team_count, team => Side {
     shirt: @shirts[team],
-    members: teams.members(team).map(seat => Member { id: seat.player.id, name: seat.player.name }),
+    members: places
+      .filter(place => place.team == team)
+      .map(place => Member { id: place.id, name: place.name }),
   })
 
   @games.insert(0, Game { id: 1 + (@games.first()?.id else 0), day, sides })
@@ -70,9 +74,8 @@ pub fn Club.remember(edit self, teams: Split, day: time.Date) {
 pub fn Club.forget(edit self, game: Game, newer_copies: Size) {
   spec before = old @games
   claim identical(self, Club { ..old self, games: @games })
-  claim @games == before or any at, gone in before {
-    gone == game and @games == before[..at] + before[at + 1..]
-  }
+  claim @games == before
+    or any at, gone in before { gone == game and @games == before[..at] + before[at + 1..] }
 
   claim every at, other in before {
     if other == game and history.newer_copies(before, at) == newer_copies {

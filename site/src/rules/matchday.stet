@@ -10,6 +10,7 @@ import ./forcing { has_same_locks, is_alternative }
 import ./locks { can_keep_locks, has_distinct_ids, is_unlocking, keeps_locks }
 import ./player { Player }
 import ./poster { Lineup }
+import ./record { Place }
 import ./seating { Seat, Team, team_size }
 import ./split { Split }
 import ./staying { can_all_stay, has_one_latecomer_at_most, moves_nobody }
@@ -22,21 +23,75 @@ pub data Kickoff { at: Moment, day: time.Date }
 pub data NoRoom {}
 
 // There are no offers until the first deal, and after the kickoff there's only the one being
-// played.
+// played. `earlier_places` has the part of that game's record that its teams no longer show: those
+// who have left, and those whom that forced to move.
 pub type Matchday {
   pub readonly club: Club = Club(),
   pub readonly offers: List<Split> = [],
   pub readonly chosen: Size = 0,
   pub readonly kickoff: Kickoff? = none,
+  pub readonly earlier_places: List<Place> = [],
 }
   claim every offer in @offers { is_for(offer, @club) }
   claim if @offers.is_empty() { @kickoff is none } else { @chosen < @offers.size }
   claim @kickoff is none or @offers.size == 1
+  claim @kickoff is not none or @earlier_places.is_empty()
+  claim every place in @earlier_places { place.team < @club.team_count }
+  // allow(slow-guard): a game has dozens of players, and not thousands.
+  claim record.has_each_once(@earlier_places)
+  // Unless it's called off, a game goes on with its record up to date, or goes into the history.
+  claim every pub method except [reopen] {
+    if old @kickoff is not none {
+      goes_on(self, old self) or (@kickoff is none and is_newest_game(@club, old self))
+    }
+  }
 
 pub Matchday is Json
 
 fn is_for(teams: Split, club: Club) -> Bool {
   teams.players() == club.roster.present() and teams.team_count == club.team_count
+}
+
+spec fn goes_on(after: Matchday, before: Matchday) -> Bool {
+  after.kickoff == before.kickoff
+    and after.teams() is some(now)
+    and before.teams() is some(was)
+    and record.is_up_to_date(after.earlier_places, now, before.earlier_places, was)
+}
+
+spec fn is_newest_game(club: Club, played: Matchday) -> Bool {
+  club.games.first() is some(game)
+    and game.day == played.kickoff?.day
+    and club.team_count == played.club.team_count
+    and is_record_of(game, played.places(), club)
+}
+
+// Whether the game has been added to this club's history. It can't be filed twice, and nobody is
+// lost from the roster or left ticked.
+spec fn is_filed(after: Matchday, played: Matchday, club: Club) -> Bool {
+  is_newest_game(after.club, played)
+    and after.club.games[1..] == club.games
+    and after.club.shirts == club.shirts
+    and after.offers.is_empty()
+    and after.club.roster.players
+      == club.roster.players.map(player => Player { ..player, is_present: false })
+}
+
+// Everyone who's here is in the record, and everyone in the record is filed on exactly one side.
+pub proof fn everyone_is_filed_once(day: Matchday, club: Club) {
+  require day.kickoff is not none, is_newest_game(club, day)
+
+  claim every player in day.club.roster.present() {
+    any place in day.places() { place.id == player.id }
+  }
+
+  claim every place in day.places() {
+    place.team < club.games[0].sides.size and every team, side in club.games[0].sides {
+      side.members.count(member => member.id == place.id) == Int(team == place.team)
+    }
+  }
+
+  ids_are_distinct(day.offers[day.chosen], day.club)
 }
 
 // Everyone who's here is on exactly one team, and nobody else is on any.
@@ -75,6 +130,9 @@ pub fn Matchday.new(take club: Club) -> Matchday { Matchday { club } }
 pub fn Matchday.teams(self) -> read Split? { @offers.get(@chosen) }
 
 pub fn Matchday.is_playing(self) -> Bool { @kickoff is not none }
+
+// Everyone who has played in the game so far.
+fn Matchday.places(self) -> List<Place> { record.whole(@earlier_places, @teams() else return []) }
 
 pub fn Matchday.can_deal(self) -> Bool { not @is_playing() and has_enough_players(@club) }
 
@@ -169,8 +227,9 @@ pub fn Matchday.set_club(edit self, take club: Club, edit rng: Rng) {
     (old club).with_team_count(old @club.team_count)
   }
 
-  claim identical(@club, wanted)
-  claim @offers.is_empty() == ((old @offers).is_empty() or not has_enough_players(@club))
+  spec ends_game = old @kickoff is not none and not has_enough_players(wanted)
+  claim if ends_game { is_filed(self, old self, wanted) } else { identical(@club, wanted) }
+  claim @offers.is_empty() == ((old @offers).is_empty() or not has_enough_players(wanted))
 
   // A game goes on for as long as there's a player for each team.
   claim if old @kickoff is none or (old club).roster.present().size >= old @club.team_count {
@@ -192,7 +251,14 @@ pub fn Matchday.set_club(edit self, take club: Club, edit rng: Rng) {
     moves_nobody(after.seats, before.seats)
   }
 
-  if @is_playing() { club.team_count = @club.team_count }
+  if @kickoff is some(kickoff) {
+    club.team_count = @club.team_count
+    if not has_enough_players(club) {
+      self = filed(@places(), kickoff.day, club)
+      return
+    }
+  }
+
   self = match @teams() {
     some(teams) if has_enough_players(club) => if club.team_count == teams.team_count {
       @around(fitting.refitted(teams, club.roster.present(), club.judge()), club, edit rng)
@@ -206,33 +272,37 @@ pub fn Matchday.set_club(edit self, take club: Club, edit rng: Rng) {
 // The day with these as its chosen teams. The other offers stay if they're still alternatives to
 // them, and are otherwise dealt again.
 fn Matchday.around(self, take teams: Split, take club: Club, edit rng: Rng) -> Matchday {
-  proved require is_for(teams, club)
+  proved require is_for(teams, club) and club.team_count == @club.team_count
   claim identical(result.club, old club)
     and result.teams() == old teams
     and result.kickoff == @kickoff
   claim every offer in result.offers { dealing.is_redeal(offer, old teams) }
+  claim @kickoff is none or goes_on(result, self)
 
   proof ids_are_distinct(teams, club)
-  var offers: List<Split> = [copy teams]
-  if not @is_playing() {
-    for at, other in @offers {
-      invariant every offer in offers { dealing.is_redeal(offer, teams) }
-
-      if at != @chosen
-          and is_for(other, club)
-          and other.locks() == teams.locks()
-          and dealing.is_new(other, offers) {
-        proof locks.listed_locks_agree(other, teams)
-        offers.push(other)
-      }
-    }
-
-    offers.append(dealing.more_offers(teams, offers, club.judge(), edit rng))
+  if @is_playing() {
+    proof ids_are_distinct(@offers[@chosen], @club)
+    earlier_places = record.left_behind(@earlier_places, @offers[@chosen], teams, club.roster)
+    return Matchday { club, offers: [teams], kickoff: @kickoff, earlier_places }
   }
 
+  var offers: List<Split> = [copy teams]
+  for at, other in @offers {
+    invariant every offer in offers { dealing.is_redeal(offer, teams) }
+
+    if at != @chosen
+        and is_for(other, club)
+        and other.locks() == teams.locks()
+        and dealing.is_new(other, offers) {
+      proof locks.listed_locks_agree(other, teams)
+      offers.push(other)
+    }
+  }
+
+  offers.append(dealing.more_offers(teams, offers, club.judge(), edit rng))
   chosen = min(@chosen, offers.size - 1)
   offers.insert(chosen, offers.remove(0))
-  Matchday { club, offers, chosen, kickoff: @kickoff }
+  Matchday { club, offers, chosen }
 }
 
 pub fn Matchday.choose(edit self, offer: Size) {
@@ -297,45 +367,42 @@ pub fn Matchday.swap(edit self, swaps: [Swap], edit rng: Rng) {
 
 pub fn Matchday.kick_off(edit self, kickoff: Kickoff) {
   claim identical(@club, old @club) and @teams() == (old self).teams()
-  claim if not (old @offers).is_empty() {
-    @offers == [(old @offers)[old @chosen]] and @kickoff == kickoff
+  claim if old @kickoff is not none { identical(self, old self) }
+  claim if old @kickoff is none and not (old @offers).is_empty() {
+    @offers == [(old @offers)[old @chosen]] and @kickoff == kickoff and @earlier_places.is_empty()
   }
 
-  self = Matchday { club: @club, offers: [@teams() else return], kickoff }
+  // Another tab may have started the game already.
+  if @is_playing() { return }
+  self = Matchday { club: @club, offers: [@teams() else return], kickoff, earlier_places: [] }
 }
 
-// Calls the game off, and offers other splits beside the one that was being played.
+// Calls the game off, forgets who left it, and offers other splits beside the one that was being
+// played.
 pub fn Matchday.reopen(edit self, edit rng: Rng) {
   claim identical(@club, old @club) and @teams() == (old self).teams() and @kickoff is none
   claim every offer in @offers { dealing.is_redeal(offer, @offers[@chosen]) }
 
-  @kickoff = none
+  (@kickoff, @earlier_places) = (none, [])
   self = @around(copy (@teams() else return), copy @club, edit rng)
 }
 
 // Files the game in the history, and clears the ticks for next week.
 pub fn Matchday.finish(edit self) {
-  spec before = old self
-  claim if before.kickoff is none { identical(self, before) }
-  claim if before.kickoff is some(start) {
-    @club.games.size > 0
-      and @club.games[1..] == before.club.games
-      and @club.games[0].day == start.day
-      and is_record_of(@club.games[0], before.offers[before.chosen], before.club.shirts)
-  }
-
-  // The game can't be filed twice, and nobody is lost from the roster or left ticked.
-  claim if before.kickoff is not none {
-    @offers.is_empty()
-      and @club.roster.players
-        == before.club.roster.players.map(player => Player { ..player, is_present: false })
+  claim if old @kickoff is none {
+    identical(self, old self)
+  } else {
+    is_filed(self, old self, old @club)
   }
 
   kickoff = @kickoff else return
-  var club = copy @club
-  club.remember(@offers[@chosen], kickoff.day)
+  self = filed(@places(), kickoff.day, copy @club)
+}
+
+fn filed(places: [Place], day: time.Date, take club: Club) -> Matchday {
+  club.remember(places, day)
   club.roster.set_present(club.roster.players.map(player => player.id), false)
-  self = Matchday { club }
+  Matchday { club }
 }
 
 pub fn Matchday.is_overdue(self, now: Moment) -> Bool {

@@ -3,6 +3,7 @@ import random { Rng }
 import time
 import ./club { Club }
 import ./player { Player, Position, Rating }
+import ./record
 import ./seating { Seat }
 import ./split { Split }
 
@@ -54,7 +55,8 @@ pub fn club_on(today: time.Date) -> Club {
   }
 
   for weeks_ago in reverse 1..=weeks_played {
-    club.remember(random_teams(edit rng), today.plus_days(-7 * weeks_ago) else today)
+    places = record.whole([], random_teams(edit rng))
+    club.remember(places, today.plus_days(-7 * weeks_ago) else today)
   }
 
   club

@@ -40,6 +40,8 @@ pub fn Split.find(self, id: Int) -> Size? {
   @seats.find_where(seat => seat.player.id == id)
 }
 
+pub fn Split.team_of(self, id: Int) -> Team? { @seats[try @find(id)].team }
+
 // The id and the team of each locked player.
 pub fn Split.locks(self) -> List<(Int, Team)> {
   @seats.filter(seat => seat.is_locked).map(seat => (seat.player.id, seat.team))
