@@ -1,7 +1,8 @@
 import json
+import random
 import test_tabs { BrowserTab, css, open_blank_tab, open_tab, role }
 import ../rules/matchday { Matchday }
-import ../visits { small_club }
+import ../visits { choose_file, small_club }
 
 with test_tabs
 
@@ -50,4 +51,46 @@ test "an unreadable save is offered as a file, through changes and reloads, unti
   expect tab.count(role(:alert)) == 0
   tab.reload()
   expect tab.count(role(:alert)) == 0 and tab.is_visible("Edit Hal")
+}
+
+type Mishap = damage | change | undo | restore | reload | fill_or_free | discard
+
+test "whatever happens in two tabs, both offer just the unreadable saves that weren't discarded" {
+  set_time_limit(120s)
+  tabs = [open_on(cut_save()), open_tab("/")]
+  var rng = random.new(each(0..12)), kept: List<Text> = [cut_save()], is_full = false
+  for turn in 0..12 {
+    tab = tabs[rng.below(2)]
+    match Mishap.all[rng.below(Mishap.all.size)] {
+      // Damage that overwrote an unreadable save would lose it before the page could act.
+      :damage => if not kept.has(tab.stored(:local, "matchday") else "none") and not is_full {
+        text = if turn == 5 { "" } else { " Zoë\r\n\"{turn}\n" }
+        tab.store(:local, "matchday", text)
+        kept.push(text)
+      }
+      :change => {
+        for step in ["Roster", "Add player"] { tab.click(step) }
+        tab.type("Name", "P{turn}")
+        tab.click("Save")
+      }
+      :undo => tab.press("ctrl+z")
+      :restore => {
+        tab.click("Roster")
+        choose_file(tab, `{"fair_team_picker": {}}`)
+        tab.click("Replace")
+      }
+      :reload => tab.reload()
+      :fill_or_free => {
+        is_full = not is_full
+        for other in tabs { other.set_storage_full(is_full) }
+      }
+      :discard => if offered(tab).last() is some(gone) {
+        tab.click(css(".unreadable:last-of-type button", text: "Discard"))
+        tab.click("Discard it")
+        kept.retain(text => text != gone)
+      }
+    }
+
+    for other in tabs { expect offered(other).sorted() == kept.sorted() }
+  }
 }
