@@ -13,12 +13,14 @@ import ./views/backups { SampleNote }
 import ./views/history_screen { HistoryScreen }
 import ./views/match_screen { MatchScreen }
 import ./views/roster_screen { RosterScreen }
+import ./views/unreadable { UnreadableSaves }
 
 // There's often no signal at a pitch.
 const config = site.Config { offline: site.Offline { files: ["icon.svg"] } }
 
 // No handler wipes out players or games without asking. Restoring has a dialog of its own.
 claim before state.start_afresh() { dialog.confirm returned true }
+claim before state.discard_unreadable(_) { dialog.confirm returned true }
 
 claim before state.load_sample() {
   state.has_nothing_to_lose returned true or dialog.confirm returned true
@@ -69,11 +71,7 @@ view Frame(children: view()) {
       </div>
     </header>
     <main class="screen">
-      if state.is_unreadable {
-        <p class="alert danger" role="alert">
-          "What was saved in this browser can't be read, so the page has started afresh."
-        </p>
-      }
+      <UnreadableSaves/>
       if state.club.is_sample { <SampleNote/> }
       children()
     </main>

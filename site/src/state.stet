@@ -1,5 +1,6 @@
 // The page's state, which is saved in the browser and is the same in every tab. Views read it, and
 // change it only through the functions here.
+import json
 import locale
 import random { Rng }
 import storage
@@ -18,8 +19,10 @@ import ./rules/strength { ExtraPlayer }
 import ./rules/swapping { Swap }
 import ./rules/transfers { Transfer }
 
+const slot_key = "matchday"
+
 // Undoing a step from before another tab's change would erase that tab's work.
-live saved = storage.slot("matchday", Matchday(Club()), on.outside_change: forget_steps())
+live saved = storage.slot(slot_key, Matchday(Club()), on.outside_change: forget_steps())
 var steps = History<Matchday>.new(max_steps: 100)
 
 pub live day = @saved.value
@@ -28,7 +31,6 @@ pub live judge = @club.judge()
 pub live lineups = @day.lineups()
 pub live can_undo = @steps.can_undo()
 pub live can_redo = @steps.can_redo()
-pub live is_unreadable = @saved.is_unreadable
 
 // Who has joined, left or moved, since the organizer last said that she'd seen it.
 pub var news = List<Transfer>()
@@ -218,4 +220,38 @@ fn finish_if_overdue() {
     @saved.change(it => if it.is_overdue(now) { it.finish() })
     clear_news()
   }
+}
+
+// The text of each save that can't be read.
+pub var unreadable = unreadable_texts()
+live other_tabs = storage.watch(slot_key, on.outside_change: @unreadable = unreadable_texts())
+
+fn unreadable_texts() -> List<Text> {
+  Set.of(unreadable_keys().filter_map(key => Storage.get(:local, key))).keys()
+}
+
+// Before the slot saves over such a text, it copies it to "matchday.unread", or if that's taken, to
+// "matchday.unread.2" and so on. If there's no room for the copy, the save fails.
+fn unreadable_keys() -> List<Text> {
+  var keys = Storage.keys(:local).filter(key => key.starts_with("{slot_key}.unread"))
+
+  // The slot's own is_unreadable can miss this, in a tab whose last save failed.
+  if Storage.get(:local, slot_key) is some(text) and json.try_decode<Matchday>(text) is none {
+    keys.push(slot_key)
+  }
+
+  keys
+}
+
+pub fn discard_unreadable(text: Text) {
+  current = copy @day
+  for key in unreadable_keys() {
+    if Storage.get(:local, key) != text { continue }
+    _ = Storage.set(:local, key, none)
+
+    // The page may have a club that it hasn't been able to save there.
+    if key == slot_key { @saved.set(current) }
+  }
+
+  @unreadable = unreadable_texts()
 }

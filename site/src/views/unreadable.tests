@@ -1,6 +1,6 @@
 import json
 import random
-import test_tabs { BrowserTab, css, open_blank_tab, open_tab, role }
+import test_tabs { BrowserTab, css, open_blank_tab, open_tab, role, wait }
 import ../rules/matchday { Matchday }
 import ../visits { choose_file, small_club }
 
@@ -20,6 +20,7 @@ fn cut_save() -> Text {
 
 // Downloads the file that each warning offers.
 fn offered(tab: BrowserTab) -> List<Text> {
+  wait(2s)  // A browser drops downloads after ten in quick succession.
   earlier = tab.downloads().size
   for at in 1..=tab.count(css(".unreadable")) {
     tab.click(css(".unreadable:nth-of-type({at}) button", text: "Save it as a file"))
@@ -93,4 +94,56 @@ test "whatever happens in two tabs, both offer just the unreadable saves that we
 
     for other in tabs { expect offered(other).sorted() == kept.sorted() }
   }
+}
+
+test "a save that's discarded before any change stays gone" {
+  tab = open_on(cut_save())
+  for step in ["Discard", "Discard it"] { tab.click(step) }
+  add_hal(tab)
+  tab.reload()
+  expect tab.count(role(:alert)) == 0 and tab.is_visible("Edit Hal")
+}
+
+test "discarding keeps the changes that couldn't be saved meanwhile" {
+  is_still_full = each(false, true)
+  tab = open_on(cut_save())
+  tab.set_storage_full(true)
+  add_hal(tab)
+  tab.set_storage_full(is_still_full)
+  for step in ["Discard", "Discard it"] { tab.click(step) }
+  expect offered(tab) == [] and tab.is_visible("Edit Hal") and not tab.is_disabled("Undo")
+  tab.reload()
+  expect offered(tab) == [] and tab.is_visible("Edit Hal") == not is_still_full
+}
+
+test "a save that an earlier version set aside is offered too" {
+  tab = open_on(json.encode(Matchday(small_club())))
+  tab.store(:local, "matchday.unread", cut_save(), is_heard: false)
+  tab.reload()
+  expect offered(tab) == [cut_save()] and tab.count(css(".tick")) == 7
+}
+
+// The check of the layout moves this to Chromium, whose storage has no room for a second copy.
+test "a save that's too large to set aside isn't saved over" {
+  set_time_limit(120s)
+  large = "x".repeat(3_000_000)
+  tab = open_on(large)
+  tab.resize(360, 740)
+  expect not tab.overflows_horizontally(css("html"))
+  add_hal(tab)
+  expect tab.is_visible("Your changes couldn't be saved on this device.")
+  tab.reload()
+  expect offered(tab) == [large]
+}
+
+test "a tab whose last save failed still notices damage, and doesn't save over it" {
+  tab = open_on(json.encode(Matchday(small_club())))
+  tab.set_storage_full(true)
+  tab.click("Ann")
+  tab.set_storage_full(false)
+  tab.store(:local, "matchday", cut_save())
+  expect offered(tab) == [cut_save()]
+  tab.click(each("Bo", "Undo"))
+  tab.reload()
+  expect offered(tab) == [cut_save()]
 }
