@@ -83,6 +83,7 @@ test "with too few left, the game is finished, and Undo brings it back" {
   expect tab.is_visible("Game on") and not tab.is_visible(too_few)
   toggle(tab, ["Gus"])
   expect tab.is_visible(too_few) and tab.texts(css(".turnout")) == ["0 of 9 · 0 keepers"]
+  expect tab.is_visible("Save a backup")
   expect history_in(tab) == starting_teams
 
   tab.click("Undo")

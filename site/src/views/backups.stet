@@ -32,9 +32,7 @@ pub view Backups() {
       "Your club is saved in this browser only. A backup has the ratings in it, so keep it to yourself."
     </small>
     <div class="row">
-      <button class="small" on.click={download()}>
-        <Icon name={icons.download}/>"Save a backup"
-      </button>
+      <SaveButton/>
       <uploads.FileButton
         class="small"
         accept=".json"
@@ -48,6 +46,19 @@ pub view Backups() {
   if @opened is some(backup) {
     <RestoreDialog backup={backup} on.close={@opened = none}/>
   }
+}
+
+pub view BackupReminder() {
+  <section class="panel reminder" aria-label="Backup">
+    <div class="title-bar">
+      <p>"A browser may clear what it keeps, and your club is saved only in this one."</p>
+      <SaveButton/>
+    </div>
+  </section>
+}
+
+view SaveButton() {
+  <button class="small" on.click={download()}><Icon name={icons.download}/>"Save a backup"</button>
 }
 
 fn download() {

@@ -6,6 +6,7 @@ import ../rules/seating { max_teams }
 import ../rules/split { Split }
 import ../state
 import ./attendance { Attendance }
+import ./backups { BackupReminder }
 import ./comparison { Comparison }
 import ./offers { Offers, Verdict }
 import ./pitches { Pitches }
@@ -33,6 +34,9 @@ view Gathering() {
   live present = state.club.roster.present().size
 
   <header class="title-bar"><h1>"Match day"</h1><TeamCountPicker/></header>
+
+  // This is how a finished game leaves things, however it was finished.
+  if @present == 0 and not state.club.games.is_empty() { <BackupReminder/> }
   <div class="turf waiting">
     <div class="row">
       for shirt in state.club.shirts[..state.club.team_count] {
@@ -96,7 +100,9 @@ view Playing(teams: Split) {
   </header>
   <div class="title-bar">
     <Verdict gap={state.judge.gap_percent(teams.seats)}/>
-    <p class="muted">"Tick any latecomers, and they'll be fitted in."</p>
+    <p class="muted">
+      "Tick any latecomers, and they'll be fitted in. The game finishes by itself after twelve hours."
+    </p>
   </div>
   <Changes teams={teams}/>
   <Pitches teams={teams}/>

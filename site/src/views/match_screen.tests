@@ -1,6 +1,8 @@
+import json
 import test_tabs { css, role, wait }
+import ../rules/matchday { Matchday }
 import ../visits {
-  names_on, open_club, open_equals, open_sample, open_teams, tap_unheard, small_club,
+  names_on, open_club, open_equals, open_sample, open_teams, saved_day, tap_unheard, small_club,
 }
 
 with test_tabs
@@ -88,6 +90,7 @@ test "a game that nobody finishes is over after twelve hours" {
   tab.click("Play these teams")
   wait(11h)
   expect tab.is_visible("Game on")
+  expect tab.screen().contains("The game finishes by itself after twelve hours.")
   wait(61m)
   expect tab.texts(css(".turnout")) == ["0 of 7 · 0 keepers"]
 }
@@ -99,4 +102,28 @@ test "a new number of teams doesn't disturb a game that another tab has started"
   expect tab.is_visible("Game on") and tab.count(css(".pitch")) == 2
   expect names_on(tab, "red") == ["Ann", "Bo", "Cy", "Di"]
   expect names_on(tab, "blue") == ["Ed", "Flo", "Gus", "Hal"]
+}
+
+test "however a game is finished, a backup is offered until someone is ticked again" {
+  tab = open_teams(red: ["Ann"], blue: ["Bo"])
+  tab.click("Play these teams")
+  expect not tab.is_visible("Save a backup")
+  if each(some("Finish game"), some(css("input[aria-label=Bo]")), none) is some(step) {
+    tab.click(step)
+  } else {
+    wait(13h)
+  }
+
+  expect tab.has_text(css(".reminder"), "A browser may clear what it keeps")
+  tab.click("Save a backup")
+  backup = json.parse(tab.downloads()[0].text()).at("fair_team_picker").decode<Matchday>()
+  expect backup == saved_day(tab) and backup.club.games.size == 1
+  tab.click("Cy")
+  expect not tab.is_visible("Save a backup")
+}
+
+test "no backup is offered before the first game" {
+  tab = open_club(small_club())
+  tab.click("Clear")
+  expect not tab.is_visible("Save a backup")
 }
