@@ -109,6 +109,14 @@ test "a game that an earlier version saved or backed up is recorded with whoever
   expect tab.texts(css(".past-side span")) == ["Ann, Di", "Bo"]
 }
 
+test "a name that the old paste saved with its ratings stays as it is" {
+  tab = open_blank_tab()
+  tab.store(:local, "matchday", earlier_save.replace("Ann", "Ann 8 3 6"))
+  tab.visit("/roster")
+  for step in ["Edit Ann 8 3 6", "Defender", "Save", "Match day"] { tab.click(step) }
+  expect tab.texts(css(".shirt-white .line.defender .name")) == ["Di", "Ann 8 3 6"]
+}
+
 // The timer looks once a minute, so it won't see this game for another twenty seconds.
 test "a tick can't rewrite a game that's over, even before the timer has filed it" {
   tab = open_teams(red: ["Di", "Ann"], blue: ["Bo"])

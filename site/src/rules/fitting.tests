@@ -33,6 +33,12 @@ test "a late keeper fills the empty goal, even on the larger team" {
     == [0, 0, 1, 1, 0, 1]
 }
 
+test "once every team has a keeper, nobody moves to even out the spare ones" {
+  teams = split_of(sketch("kk koo"))
+  expect sides(with_players(teams, teams.players() + [rated(9, :keeper, 5, 5, 5)]))
+    == [0, 0, 1, 1, 1, 0]
+}
+
 test "a latecomer moves at most two others, and never one who's locked" (
   seats: List<(Position, Team, Bool)>,
   team_count: TeamCount,

@@ -9,6 +9,11 @@ test "list markers, blank lines and empty cells are passed over" {
     == ["Ann", "Bo B.", "Mary-Jo", "Nan", "Ed"]
 }
 
+test "a row whose name cell is empty is named by its next cell" {
+  expect read_list(", GK, 8, 3, 6", Roster()).players
+    == [Player { id: 0, name: "GK", attack: 8, defense: 3, stamina: 6 }]
+}
+
 test "a position and ratings may follow a name" {
   expect read_list("Ann, GK\nBo\tStriker\t9\t2\t7\nCy, 1, 10, 3", Roster()).players == [
     Player { id: 0, name: "Ann", position: :keeper },
