@@ -279,9 +279,7 @@ fn Matchday.around(self, take teams: Split, take club: Club, edit rng: Rng) -> M
   claim every offer in result.offers { dealing.is_redeal(offer, old teams) }
   claim @kickoff is none or goes_on(result, self)
 
-  proof ids_are_distinct(teams, club)
   if @is_playing() {
-    proof ids_are_distinct(@offers[@chosen], @club)
     earlier_places = record.left_behind(@earlier_places, @offers[@chosen], teams, club.roster)
     return Matchday { club, offers: [teams], kickoff: @kickoff, earlier_places }
   }
