@@ -77,12 +77,20 @@ spec fn is_filed(after: Matchday, played: Matchday, club: Club) -> Bool {
       == club.roster.players.map(player => Player { ..player, is_present: false })
 }
 
-// Everyone who's here is in the record, and everyone in the record is filed on exactly one side.
+// The record has everyone who's here or has left, and each is filed on just the side that they
+// count for.
 pub proof fn everyone_is_filed_once(day: Matchday, club: Club) {
   require day.kickoff is not none, is_newest_game(club, day)
 
   claim every player in day.club.roster.present() {
     any place in day.places() { place.id == player.id }
+  }
+
+  claim every id: Int {
+    every team: Team {
+      record.is_placed_on(team, id, day.places())
+        == record.counts_for(team, id, day.earlier_places, day.offers[0])
+    }
   }
 
   claim every place in day.places() {

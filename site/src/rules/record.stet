@@ -89,7 +89,7 @@ spec fn has_new_side(id: Int, before: Split, after: Split) -> Bool {
   }
 }
 
-spec fn counts_for(team: Int, id: Int, earlier_places: [Place], teams: Split) -> Bool {
+pub spec fn counts_for(team: Int, id: Int, earlier_places: [Place], teams: Split) -> Bool {
   if any place in earlier_places { place.id == id } {
     is_placed_on(team, id, earlier_places)
   } else {
@@ -97,7 +97,7 @@ spec fn counts_for(team: Int, id: Int, earlier_places: [Place], teams: Split) ->
   }
 }
 
-spec fn is_placed_on(team: Int, id: Int, places: [Place]) -> Bool {
+pub spec fn is_placed_on(team: Int, id: Int, places: [Place]) -> Bool {
   any place in places { place.id == id and place.team == team }
 }
 
