@@ -2,6 +2,7 @@
 import time
 import ./history { Game, Member, Side }
 import ./player { Player, Position, Rating }
+import ./request { Request }
 import ./seating { Seat, Team, TeamCount }
 import ./shirt { Shirt }
 import ./split { Split }
@@ -46,3 +47,6 @@ pub fn game_of(sides: [List<Int>]) -> Game {
     }),
   }
 }
+
+pub fn together(first: Int, second: Int) -> Request { Request { first, second, kind: :together } }
+pub fn apart(first: Int, second: Int) -> Request { Request { first, second, kind: :apart } }
