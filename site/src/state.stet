@@ -12,6 +12,7 @@ import ./rules/history { Game }
 import ./rules/matchday { Kickoff, Matchday }
 import ./rules/name_list { Reading }
 import ./rules/player { Player }
+import ./rules/request { Request }
 import ./rules/sample
 import ./rules/seating { Team, TeamCount }
 import ./rules/shirt { Shirt }
@@ -152,6 +153,14 @@ pub fn update_player(opened: Player, draft: Player) {
 }
 
 pub fn remove_player(id: Int) { change_club(it => it.roster.remove(id)) }
+
+pub fn add_request(request: Request) { change_club(it => it.roster.add_request(request)) }
+
+pub fn remove_request(request: Request) { change_club(it => it.roster.remove_request(request)) }
+
+pub fn move_request(request: Request, above: Request?) {
+  change_club(it => it.roster.move_request(request, above))
+}
 
 pub fn set_present(ids: [Int], is_present: Bool) {
   change_club(it => it.roster.set_present(ids, is_present))

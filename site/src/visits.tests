@@ -1,10 +1,10 @@
 // Ways for page tests to open the page on a known club.
 import json
-import test_tabs { BrowserTab, css, open_blank_tab, open_tab }
+import test_tabs { BrowserTab, css, open_blank_tab, open_tab, role }
 import ./rules/club { Club }
-import ./rules/fixtures { split_of }
+import ./rules/fixtures { apart, split_of, together }
 import ./rules/matchday { Matchday }
-import ./rules/player { Player }
+import ./rules/player { Player, Position, Rating }
 import ./rules/seating { Seat }
 
 // Six are here and Gil isn't. The ratings are few enough to add up by hand.
@@ -50,6 +50,40 @@ pub fn open_equals(
   }
 
   open_split(club, red, blue)
+}
+
+// The club in the requests' cases. Ann to Hal are here, and Ivy and Jo aren't. Each request is
+// written as "Ann + Bo" for together, or "Ann / Bo" for apart.
+pub fn club_with(requests: [Str], keepers: [Str] = [], ratings: [(Str, Rating)] = []) -> Club {
+  names: [Str] = ["Ann", "Bo", "Cy", "Di", "Ed", "Flo", "Gus", "Hal", "Ivy", "Jo"]
+  var club = Club()
+  for id, name in names {
+    rating = ratings.first_where(rated => rated.0 == name)?.1 else 5
+    position: Position = if keepers.has(name) { :keeper } else { :midfielder }
+    player = fixtures.rated(id, position, rating, rating, rating)
+    club.roster.add(Player { ..player, name, is_present: id < 8 }) catch _ {
+      panic("the names differ")
+    }
+  }
+
+  for text in requests {
+    words = text.split(' ').list()
+    ids = [words[0], words[2]].filter_map(name => names.find(name))
+    request = if words[1] == "+" { together(ids[0], ids[1]) } else { apart(ids[0], ids[1]) }
+    club.roster.add_request(request) catch _ { panic("the request is allowed") }
+  }
+
+  club
+}
+
+// Adds a request such as "Ann + Bo" on the roster's screen.
+pub fn ask(tab: BrowserTab, request: Str) {
+  words = request.split(' ').list()
+  tab.click("Add request")
+  tab.click(role(:button, if words[1] == "+" { "Keep together" } else { "Keep apart" }))
+  tab.type("First player", words[0])
+  tab.type("Second player", words[2])
+  tab.click("Save")
 }
 
 fn open_split(take club: Club, red: [Str], blue: [Str]) -> BrowserTab {

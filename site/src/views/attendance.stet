@@ -53,7 +53,7 @@ view Tick(player: Player) {
   </label>
 }
 
-fn by_name(take players: List<Player>) -> List<Player> {
+pub fn by_name(take players: List<Player>) -> List<Player> {
   locale.sort_by(edit players, player => player.name)
   players
 }

@@ -6,6 +6,7 @@ import ../state
 import ./backups { Backups }
 import ./paste_form { PasteDialog }
 import ./player_form { NewPlayerDialog, PlayerDialog }
+import ./request_list { RequestList }
 
 pub view RosterScreen() {
   var is_adding = false
@@ -37,6 +38,7 @@ pub view RosterScreen() {
         <PlayerTable/>
       }
     </div>
+    if not state.club.roster.players.is_empty() { <RequestList/> }
     <Backups/>
     if @is_pasting { <PasteDialog on.close={@is_pasting = false}/> }
     if @is_adding {
