@@ -76,6 +76,11 @@ pub fn club_with(requests: [Str], keepers: [Str] = [], ratings: [(Str, Rating)] 
   club
 }
 
+// Opens that club with Ann, Bo, Cy and Di on Red, against Ed, Flo, Gus and Hal.
+pub fn open_halves(club: Club) -> BrowserTab {
+  open_split(club, ["Ann", "Bo", "Cy", "Di"], ["Ed", "Flo", "Gus", "Hal"])
+}
+
 // Adds a request such as "Ann + Bo" on the roster's screen.
 pub fn ask(tab: BrowserTab, request: Str) {
   words = request.split(' ').list()

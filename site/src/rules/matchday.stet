@@ -11,6 +11,7 @@ import ./locks { can_keep_locks, has_distinct_ids, is_unlocking, keeps_locks }
 import ./player { Player }
 import ./poster { Lineup }
 import ./record { Place }
+import ./request { Request }
 import ./seating { Seat, Team, team_size }
 import ./split { Split }
 import ./staying { can_all_stay, has_one_latecomer_at_most, moves_nobody }
@@ -177,6 +178,35 @@ pub proof fn nobody_else_is_shown(day: Matchday) {
     every name in lineup.names {
       any player in day.club.roster.players { player.is_present and player.name == name }
     }
+  }
+}
+
+// The same teams give the same display and message, whatever the requests.
+pub proof fn requests_never_show(one: Matchday, other: Matchday) {
+  require one.teams() == other.teams(), one.club.shirts == other.club.shirts
+  require one.is_playing() == other.is_playing()
+  claim one.lineups() == other.lineups()
+  claim poster.message(one.lineups()) == poster.message(other.lineups())
+}
+
+// The requests that the chosen teams break, from the top.
+pub fn Matchday.broken_requests(self) -> List<Request> {
+  claim if @teams() is none { result.is_empty() }
+  claim if @teams() is some(teams) {
+    result == @club.roster.requests.filter(request => goes_against(request, teams))
+  }
+
+  teams = @teams() else return []
+  @club.roster.requests.filter(request => request.is_broken(teams.seats))
+}
+
+// The ticket's meaning of a broken request. The code goes by request.stet, so this looks for itself.
+spec fn goes_against(request: Request, teams: Split) -> Bool {
+  one = teams.team_of(request.first) else return false
+  other = teams.team_of(request.second) else return false
+  match request.kind {
+    :together => one != other
+    :apart => one == other
   }
 }
 

@@ -1,10 +1,12 @@
-// Who has joined, left or moved since the teams were dealt, and the swaps that would even them out.
+// Who has joined, left or moved since the teams were dealt, which requests they break, and the swaps
+// that would help.
 import icons { Icon }
 import ../jersey { Jersey }
 import ../rules/split { Split }
 import ../rules/swapping { Plan }
 import ../rules/transfers { Transfer }
 import ../state
+import ./request_list { RequestLabel }
 
 pub view Changes(teams: Split) {
   live plans = swapping.plans(teams, state.judge)
@@ -24,6 +26,20 @@ pub view Changes(teams: Split) {
       </div>
     }
     for plan in @plans key plan.swaps.size { <Suggestion teams={teams} plan={plan}/> }
+  </section>
+}
+
+pub view BrokenRequests() {
+  live broken = state.day.broken_requests()
+
+  if @broken.is_empty() { return }
+  <section class="panel changes" aria-label="Broken requests">
+    <div class="breaks">
+      <h2>if @broken.size == 1 { "Broken request" } else { "Broken requests" }</h2>
+      <ul class="broken">
+        for request in @broken key request { <li><RequestLabel request={request}/></li> }
+      </ul>
+    </div>
   </section>
 }
 

@@ -11,7 +11,7 @@ import ./comparison { Comparison }
 import ./offers { Offers, Verdict }
 import ./pitches { Pitches }
 import ./welcome { Welcome }
-import ./changes { Changes }
+import ./changes { BrokenRequests, Changes }
 
 pub view MatchScreen() {
   if state.club.roster.players.is_empty() {
@@ -81,6 +81,7 @@ view Choosing(teams: Split) {
   <Offers/>
   <tabs.Panel id="offers" class="teams">
     if not state.news.is_empty() { <Changes teams={teams}/> }
+    <BrokenRequests/>
     <Pitches teams={teams}/>
     <Locks teams={teams}/>
     <Comparison teams={teams}/>
@@ -105,6 +106,7 @@ view Playing(teams: Split) {
     </p>
   </div>
   <Changes teams={teams}/>
+  <BrokenRequests/>
   <Pitches teams={teams}/>
   <Locks teams={teams}/>
   <Comparison teams={teams}/>

@@ -30,10 +30,15 @@ view Offer(at: Size) {
   offer = state.day.offers.get(at) else return
   chosen = state.day.teams() else return
   regulars = state.judge.regular_pairs()
+  requests = state.club.roster.requests.filter(request => request.applies(offer.seats))
 
   <span class="offer">
     <span class="letter">"Split {letters[at]}"</span>
     <Verdict gap={state.judge.gap_percent(offer.seats)}/>
+    if not requests.is_empty() {
+      kept = requests.count(request => not request.is_broken(offer.seats))
+      <small class="keeps">"Keeps {kept} of {requests.size.with_noun("request", "requests")}"</small>
+    }
     if regulars > 0 {
       <small class="parted">
         "Parts {state.judge.regular_pairs_parted(offer.seats)} of {regulars.with_noun("regular pair", "regular pairs")}"
