@@ -167,7 +167,7 @@ proof fn spread_in_counts(seats: [Seat], team_count: TeamCount) {
   }
 }
 
-proof fn sizes_are_near_average(seats: [Seat], team_count: TeamCount) {
+pub proof fn sizes_are_near_average(seats: [Seat], team_count: TeamCount) {
   require seating.is_everyone_placed(seats, team_count), seating.are_sizes_even(seats, team_count)
   claim every team in 0..team_count { 0 <= team_size(seats, team) - seats.size / team_count <= 1 }
 

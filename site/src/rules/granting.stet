@@ -1,0 +1,117 @@
+// Decides which requests a deal keeps, and finds splits that keep them.
+import ./forcing { has_same_locks }
+import ./locks { has_distinct_ids }
+import ./placing { Puzzle, Solver }
+import ./request { Request, keeps_all }
+import ./seating { Seat, keeper_count }
+import ./split { Split }
+
+// Whether these seats are another way to deal the split: the same players and locks, with even
+// sizes and spread keepers.
+pub spec fn is_rival(seats: [Seat], teams: Split) -> Bool {
+  has_same_locks(seats, teams.seats) and seating.keeps_rules(seats, teams.team_count)
+}
+
+// Whether the split breaks a request only if no rival could keep it along with the kept ones above.
+pub spec fn keeps_all_it_can(teams: Split, requests: [Request]) -> Bool {
+  every at, request in requests {
+    every rival: List<Seat> {
+      if request.is_broken(teams.seats) and is_rival(rival, teams) {
+        request.is_broken(rival) or any above in requests[..at] {
+          above.is_broken(rival) and not above.is_broken(teams.seats)
+        }
+      }
+    }
+  }
+}
+
+// Goes down the list, and grants each request that applies and can be kept with those granted so
+// far.
+pub fn granted(base: Split, requests: [Request]) -> List<Request> {
+  claim every teams: Split {
+    if teams.team_count == base.team_count
+        and has_same_locks(teams.seats, base.seats)
+        and keeps_all(teams.seats, result) {
+      keeps_all_it_can(teams, requests)
+    }
+  }
+
+  var found = List<Request>()
+  for request in requests {
+    if not request.applies(base.seats) { continue }
+    var search = Search(base, copy found + [request])
+    if search.near(base) is not none { found.push(request) }
+  }
+
+  found
+}
+
+// Looks for rivals of `base` that keep some requests. `order` has the seats as the solver takes
+// them.
+pub type Search { pub readonly base: Split, order: List<Int>, solver: Solver }
+
+pub fn Search.new(base: Split, take requests: List<Request>) -> Search {
+  order = hardest_first(base.seats, requests)
+  teams = List.filled_by(base.team_count, team => team)
+  puzzle = Puzzle {
+    line: order.map(at => base.seats[at]),
+    team_count: base.team_count,
+    goals: teams.count(team => keeper_count(base.seats, team) > 0),
+    requests,
+  }
+
+  Search { base, order, solver: Solver(puzzle) }
+}
+
+// A split that keeps the requests, and is much like `hint`.
+pub fn Search.near(edit self, hint: Split) -> Split? {
+  spec requests = old @solver.puzzle.requests
+  claim identical((@base, @solver.puzzle), old (@base, @solver.puzzle))
+  claim if result is some(teams) {
+    teams.team_count == @base.team_count
+      and is_rival(teams.seats, @base)
+      and keeps_all(teams.seats, requests)
+  } else {
+    every rival: List<Seat> { not is_rival(rival, @base) or not keeps_all(rival, requests) }
+  }
+
+  teams = try @solver.solve(@order.map(at => hint.seats[at].team))
+  var draft = copy @base.seats
+  for turn, at in @order {
+    if not draft[at].is_locked { draft[at].team = teams[turn] }
+  }
+
+  if not seating.keeps_rules(draft, @base.team_count)
+      or not keeps_all(draft, @solver.puzzle.requests) {
+    panic("the solver keeps the rules and the requests")
+  }
+
+  Split.from_draft(draft, @base.team_count, _ => 0)
+}
+
+// Any order gives the right answer, but this one runs into trouble soonest.
+fn hardest_first(seats: [Seat], requests: [Request]) -> List<Int> {
+  ids = linked_ids(requests)
+  List
+    .filled_by(seats.size, at => at)
+    .sorted_by(
+      at => (
+        not seats[at].is_locked,
+        ids.find(seats[at].player.id) else ids.size,
+        not seats[at].player.is_keeper(),
+      )
+    )
+}
+
+// The players in the requests, with those who are linked side by side. It starts from the last
+// request, which is the one that may not fit.
+fn linked_ids(requests: [Request]) -> List<Int> {
+  var ids = List<Int>(), left = requests.reversed()
+  while not left.is_empty() {
+    linked = left.find_where(request => ids.any(id => request.names(id)))
+    request = left.remove(linked else 0)
+    ids.extend([request.first, request.second])
+  }
+
+  ids
+}
