@@ -1,7 +1,7 @@
 // What requests do to Match day.
 import test_tabs { BrowserTab, css }
 import ./rules/club { Club }
-import ./visits { ask, club_with, names_on, open_halves }
+import ./visits { ask, club_with, names_on, open_club, open_halves, saved_day }
 
 with test_tabs
 
@@ -52,4 +52,93 @@ fn public_parts(requests: [Str]) -> List<Text> {
 
 test "the players see nothing of the requests" {
   expect public_parts(["Ann + Bo", "Cy / Di", "Di + Hal"]) == public_parts([])
+}
+
+fn deal_for(club: Club) -> BrowserTab {
+  tab = open_club(club)
+  tab.click("Deal teams")
+  tab
+}
+
+// The player's team in each split on offer, as its names in the roster's order.
+fn teams_of(tab: BrowserTab, name: Str) -> List<List<Text>> {
+  saved_day(tab).offers.map(offer => {
+    own = offer.seats.first_where(seat => seat.player.name == name) else panic("they're here")
+    offer.members(own.team).map(seat => seat.player.name)
+  })
+}
+
+fn are_always_together(tab: BrowserTab, one: Str, other: Str) -> Bool {
+  teams_of(tab, one).all(team => team.has(other))
+}
+
+fn are_always_apart(tab: BrowserTab, one: Str, other: Str) -> Bool {
+  teams_of(tab, one).all(team => not team.has(other))
+}
+
+test "every deal keeps the requests, from week to week and through a rename" {
+  tab = open_club(club_with(["Ann + Bo", "Cy / Di"]))
+  for deal in 0..6 {
+    tab.click(if deal == 0 { "Deal teams" } else { "Deal again" })
+    expect tab.texts(css(".keeps")) == List.filled(3, "Keeps 2 of 2 requests")
+    expect are_always_together(tab, "Ann", "Bo") and are_always_apart(tab, "Cy", "Di")
+  }
+
+  for step in ["Play these teams", "Finish game"] { tab.click(step) }
+  tab.reload()
+  for step in ["Roster", "Edit Ann"] { tab.click(step) }
+  tab.type("Name", "Anna")
+  for step in ["Save", "Match day"] { tab.click(step) }
+  for name in ["Anna", "Bo", "Cy", "Ed", "Flo", "Gus", "Hal"] { tick(tab, name) }
+  tab.click("Deal teams")
+  expect tab.texts(css(".keeps")) == List.filled(3, "Keeps 1 of 1 request")
+  expect are_always_together(tab, "Anna", "Bo")
+}
+
+test "of requests that contradict each other, the lowest gives way" {
+  tab = deal_for(club_with(["Ann + Bo", "Bo + Cy", "Ann / Cy"]))
+  expect are_always_together(tab, "Ann", "Bo") and are_always_together(tab, "Ann", "Cy")
+  expect broken_in(tab) == ["Keep apart Ann and Cy"]
+
+  before = saved_day(tab).offers
+  for step in ["Roster", "Move Keep apart: Ann and Cy"] { tab.click(step) }
+  for key in ["up", "up", "enter"] { tab.press(key) }
+  expect tab.texts(css(".request"))[0] == "Keep apart Ann and Cy"
+    and saved_day(tab).offers == before
+
+  for step in ["Match day", "Deal again"] { tab.click(step) }
+  expect are_always_together(tab, "Ann", "Bo") and are_always_apart(tab, "Ann", "Cy")
+  expect broken_in(tab) == ["Keep together Bo and Cy"]
+}
+
+test "even sizes come before a request, even if that leaves one split to offer" {
+  tab = deal_for(club_with(["Ann + Bo", "Bo + Cy", "Cy + Di", "Di + Ed"]))
+  expect teams_of(tab, "Ann") == [["Ann", "Bo", "Cy", "Di"]]
+  expect tab.texts(css(".keeps")) == ["Keeps 3 of 4 requests"]
+  tick(tab, "Ivy")
+  tab.click("Deal again")
+  expect teams_of(tab, "Ann") == [["Ann", "Bo", "Cy", "Di", "Ed"]]
+  expect tab.texts(css(".keeps")) == ["Keeps 4 of 4 requests"]
+}
+
+test "three teams have room for three of four pairs, whether they're chosen before or after a deal" {
+  tab = open_club(club_with(["Ann + Bo", "Cy + Di", "Ed + Flo", "Gus + Hal"]))
+  for step in each(["3 teams", "Deal teams"], ["Deal teams", "3 teams"]) { tab.click(step) }
+  expect tab.texts(css(".keeps")) == List.filled(3, "Keeps 3 of 4 requests")
+  expect are_always_apart(tab, "Gus", "Hal")
+}
+
+test "the only two keepers are parted in spite of a request, until they're locked" {
+  tab = deal_for(club_with(["Ann + Bo"], keepers: ["Ann", "Bo"]))
+  expect are_always_apart(tab, "Ann", "Bo") and broken_in(tab) == ["Keep together Ann and Bo"]
+  expect tab.count(css(".suggestion")) == 0
+  (on_red, on_blue) = if names_on(tab, "red").has("Ann") { ("Ann", "Bo") } else { ("Bo", "Ann") }
+  tab.click("Lock {on_red}")
+  visits.move(tab, on_blue, "Red")
+  expect tab.texts(css(".keeps")) == List.filled(3, "Keeps 1 of 1 request") and broken_in(tab) == []
+}
+
+test "two keepers stay together if there's a third for the other goal" {
+  tab = deal_for(club_with(["Ann + Bo"], keepers: ["Ann", "Bo", "Cy"]))
+  expect are_always_together(tab, "Ann", "Bo") and are_always_apart(tab, "Ann", "Cy")
 }

@@ -1,11 +1,14 @@
-// Searches for good splits. It scatters the unlocked players at random, keeps each swap that the
-// judge likes, and takes the best of several such tries.
+// Searches for good splits. It scatters the unlocked players at random, brings them into line with
+// the requests, keeps each swap that the judge likes, and takes the best of several such tries.
 import random { Rng }
 import ./difference
 import ./forcing { has_same_locks }
+import ./granting { Search, keeps_all_it_can }
 import ./judge { Judge }
+import ./request { Request, keeps_all }
 import ./seating { Seat, Team }
 import ./split { Split }
+import ./strength
 
 pub const offer_count = 3
 
@@ -25,31 +28,45 @@ pub spec fn is_redeal(after: Split, before: Split) -> Bool {
 // different one can be found. Returns the new ones, with the best first.
 pub fn more_offers(base: Split, kept: [Split], judge: Judge, edit rng: Rng) -> List<Split> {
   claim every offer in result { is_redeal(offer, base) }
+  claim every offer in result { keeps_all_it_can(offer, judge.requests) }
   claim kept.size + result.size > 0
 
-  var found = List<Split>()
+  var search = Search(base, granting.granted(base, judge.requests)), found = List<Split>()
   while kept.size + found.size < offer_count {
-    found.push(deal(base, kept + copy found, judge, edit rng) else break)
+    found.push(deal(edit search, kept + copy found, judge, edit rng) else break)
   }
 
-  found.sorted_by(offer => judge.cost(offer.seats))
+  found.sorted_by(offer => rank(offer, search.requests(), judge))
 }
 
-fn deal(base: Split, earlier: [Split], judge: Judge, edit rng: Rng) -> Split? {
-  claim if result is some(dealt) { is_redeal(dealt, base) } else { not earlier.is_empty() }
+fn deal(edit search: Search, earlier: [Split], judge: Judge, edit rng: Rng) -> Split? {
+  claim search.base == old search.base and search.requests() == old search.requests()
+  claim if result is some(dealt) {
+    is_redeal(dealt, search.base) and keeps_all(dealt.seats, search.requests())
+  } else {
+    not earlier.is_empty()
+  }
 
   var found = List<Split>()
   for scatter in 0..max_scatters {
     invariant scatter == 0 or not earlier.is_empty() or not found.is_empty()
 
-    var teams = scattered(base, edit rng)
+    var teams =
+      search.near(scattered(search.base, edit rng)) else panic("what's granted can be kept")
     if not is_new(teams, earlier) { continue }
-    improve(edit teams, earlier, judge, edit rng)
+    improve(edit teams, search.requests(), earlier, judge, edit rng)
     found.push(teams)
     if found.size == tries { break }
   }
 
-  found.min_by(teams => judge.cost(teams.seats))
+  found.min_by(teams => rank(teams, search.requests(), judge))
+}
+
+// A scatter shares out even the spare keepers. Requests can undo that, and then the tries where
+// they didn't come first.
+fn rank(teams: Split, granted: [Request], judge: Judge) -> (Int, Int) {
+  bunching = strength.spread(judge.strengths(teams.seats), team => team.head_count(:keeper))
+  (if granted.is_empty() { 0 } else { bunching }, judge.cost(teams.seats))
 }
 
 pub fn is_new(teams: Split, earlier: [Split]) -> Bool {
@@ -96,15 +113,54 @@ fn neediest_team(
   teams[0]
 }
 
-fn improve(edit teams: Split, earlier: [Split], judge: Judge, edit rng: Rng) {
+fn improve(edit teams: Split, granted: [Request], earlier: [Split], judge: Judge, edit rng: Rng) {
   claim is_redeal(teams, old teams)
+  claim if keeps_all(old teams.seats, granted) { keeps_all(teams.seats, granted) }
 
-  var lowest = judge.cost(teams.seats)
+  ties =
+    granted.filter_map(request => (try teams.find(request.first), try teams.find(request.second)))
+  var trial = copy teams, lowest = judge.cost(teams.seats)
   for _ in 0..swaps_per_player * teams.seats.size {
     (first, second) = (rng.below(teams.seats.size), rng.below(teams.seats.size))
-    if not teams.can_swap(first, second) { continue }
-    teams.swap(first, second)
-    cost = judge.cost(teams.seats)
-    if cost < lowest and is_new(teams, earlier) { lowest = cost } else { teams.swap(first, second) }
+    if not trial.can_swap(first, second) { continue }
+    swaps = with_followers(first, second, trial, ties, edit rng) else continue
+    for (one, other) in swaps { trial.swap(one, other) }
+    cost = judge.cost(trial.seats)
+    if cost < lowest and keeps_all(trial.seats, granted) and is_new(trial, earlier) {
+      (teams, lowest) = (copy trial, cost)
+    } else {
+      for (one, other) in swaps { trial.swap(one, other) }
+    }
+  }
+}
+
+// A swap, and the others that it takes to keep the requests. Anyone on those two teams who's tied
+// to a mover has to change sides too, and needs someone to swap with.
+fn with_followers(
+  first: Size,
+  second: Size,
+  teams: Split,
+  ties: [(Size, Size)],
+  edit rng: Rng,
+) -> List<(Size, Size)>? {
+  sides = [teams.seats[first].team, teams.seats[second].team]
+  var swaps: List<(Size, Size)> = [(first, second)], movers: List<Size> = [first, second]
+  loop {
+    followers = ties
+      .filter(tie => movers.has(tie.0) != movers.has(tie.1))
+      .map(tie => if movers.has(tie.0) { tie.1 } else { tie.0 })
+      .filter(at => sides.has(teams.seats[at].team))
+
+    one = followers.first() else return swaps
+    choices = List
+      .filled_by(teams.seats.size, at => Size(at))
+      .filter(
+        at => teams.can_swap(one, at) and sides.has(teams.seats[at].team) and not movers.has(at)
+      )
+
+    if choices.is_empty() { return none }
+    other = choices.first_where(at => followers.has(at)) else choices[rng.below(choices.size)]
+    swaps.push((one, other))
+    movers.extend([one, other])
   }
 }

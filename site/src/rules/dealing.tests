@@ -1,4 +1,7 @@
-import ./fixtures { game_of, rated, sketch, split_of }
+import ./fixtures {
+  apart, every_deal, game_of, marks, random_requests, random_split, rated, sketch, split_of,
+  together,
+}
 import ./history { Game }
 import ./player { Player, Position, Rating, Skill }
 import ./sample
@@ -10,10 +13,11 @@ fn offers_for(
   team_count: TeamCount,
   games: [Game] = [],
   seed: Int = 1,
+  requests: [Request] = [],
 ) -> List<Split> {
   var rng = random.new(seed)
   base = split_of(players.map(player => Seat { player, team: 0 }), team_count: team_count)
-  more_offers(base, [], Judge(players, team_count, :plays, games), edit rng)
+  more_offers(base, [], Judge(players, team_count, :plays, games, requests: requests), edit rng)
 }
 
 test "twenty-odd players get three close and different splits" {
@@ -200,4 +204,59 @@ test "two who've been together for twelve games are parted, wherever close teams
   }
 
   expect 0 < times_possible < 42
+}
+
+test "every offer keeps the requests as well as any deal could" {
+  set_time_limit(120s)
+  (team_count, most) = each((2, 10), (3, 8), (4, 7))
+  var rng = random.new(each(0..2))
+  for _ in 0..30 {
+    base = random_split(rng.between(team_count, most), team_count, edit rng)
+    requests = random_requests(base.seats.size + 1, edit rng)
+    judge = Judge(base.players(), team_count, :plays, [], requests: requests)
+    offers = more_offers(base, [], judge, edit rng)
+    deals = every_deal(base)
+    best = deals.map(seats => marks(seats, requests)).min()
+    expect offers.all(offer => marks(offer.seats, requests) == best and deals.has(offer.seats))
+  }
+}
+
+// No single swap keeps these, so the search has to move two at a time.
+test "with ten pairs to keep together, the first offer is the judge's best way to share them out" {
+  players = sample.players()[..20]
+  requests = List.filled_by(10, at => together(at, at + 10))
+  judge = Judge(players, 2, :plays, [])
+  costs = List
+    .filled_by(1 << 10, bits => players.map(player => Seat {
+      player,
+      team: (bits >> (player.id % 10)) & 1,
+    }))
+    .filter(seats => seating.keeps_rules(seats, 2))
+    .map(seats => judge.cost(seats))
+
+  offers = offers_for(players, 2, seed: each(0..4), requests: requests)
+  expect offers.size == 3 and judge.cost(offers[0].seats) == costs.min()
+}
+
+// These pair two stars and two of the weakest, which small teams have least room to make up for.
+test "with three requests, twenty-odd players still get three close splits" {
+  set_time_limit(120s)
+  (team_count, widest_gap) = each((2, 4), (3, 5), (4, 11))
+  requests = [together(0, 5), apart(2, 15), together(6, 12)]
+  offers = offers_for(sample.players()[..each(20..=26)], team_count, requests: requests)
+  expect offers.size == 3
+  expect offers.all(offer => marks(offer.seats, requests) == "kkk" and is_within(widest_gap, offer))
+}
+
+test "spare keepers are still shared evenly, unless the requests rule that out" {
+  players = List.filled_by(8, id => match id {
+    0..=2 => rated(id, :keeper, 3, 3, 3)
+    3 => rated(id, :keeper, 9, 9, 9)
+    else => rated(id, :forward, 1, 1, 1)
+  })
+
+  (requests, keepers) =
+    each(([together(0, 1), apart(4, 5)], 2), ([together(0, 1), together(1, 2)], 3))
+  best = offers_for(players, 2, requests: requests)[0]
+  expect seating.keeper_count(best.seats, best.seats[0].team) == keepers
 }

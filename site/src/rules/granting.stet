@@ -63,6 +63,8 @@ pub fn Search.new(base: Split, take requests: List<Request>) -> Search {
   Search { base, order, solver: Solver(puzzle) }
 }
 
+pub fn Search.requests(self) -> [Request] { @solver.puzzle.requests }
+
 // A split that keeps the requests, and is much like `hint`.
 pub fn Search.near(edit self, hint: Split) -> Split? {
   spec requests = old @solver.puzzle.requests

@@ -1,6 +1,7 @@
 // Says which of two ways to split the same players is the better. The rules hold whatever it says.
 import ./history { Game, Pair }
 import ./player { Player, Position, Skill }
+import ./request { Request }
 import ./seating { Seat, TeamCount }
 import ./strength { ExtraPlayer, Strength, spread }
 
@@ -14,7 +15,7 @@ const head_count_weight = 400
 const tolerable_percent = 4
 const excess_percent_weight = 250
 
-pub type Judge { team_count: TeamCount, extra: ExtraPlayer, pairs: List<Pair> }
+pub type Judge { team_count: TeamCount, extra: ExtraPlayer, pairs: List<Pair>, pub readonly requests: List<Request> }
 
 // A judge is only for seats that have these players, in this order.
 pub fn Judge.new(
@@ -22,8 +23,9 @@ pub fn Judge.new(
   team_count: TeamCount,
   extra: ExtraPlayer,
   games: [Game],
+  requests: [Request] = [],
 ) -> Judge {
-  Judge { team_count, extra, pairs: history.pairs(players, games) }
+  Judge { team_count, extra, pairs: history.pairs(players, games), requests }
 }
 
 pub fn Judge.strengths(self, seats: [Seat]) -> List<Strength> {
