@@ -105,15 +105,22 @@ fn hardest_first(seats: [Seat], requests: [Request]) -> List<Int> {
     )
 }
 
-// The players in the requests, with those who are linked side by side. It starts from the last
-// request, which is the one that may not fit.
+// The players in the requests, with those who are linked side by side. Groups that need the most
+// room on one team come first, and then those with the last request, which is the one that may not
+// fit.
 fn linked_ids(requests: [Request]) -> List<Int> {
-  var ids = List<Int>(), left = requests.reversed()
+  var groups = List<List<Request>>(), left = requests.reversed()
   while not left.is_empty() {
-    linked = left.find_where(request => ids.any(id => request.names(id)))
-    request = left.remove(linked else 0)
-    ids.extend([request.first, request.second])
+    var group: List<Request> = [left.remove(0)]
+    while left.find_where(next => group.any(it => it.names(next.first) or it.names(next.second)))
+        is some(at) {
+      group.push(left.remove(at))
+    }
+
+    groups.push(group)
   }
 
-  ids
+  groups
+    .sorted_by(group => -group.count(request => request.kind == :together))
+    .flat_map(group => group.flat_map(request => [request.first, request.second]))
 }
