@@ -1,6 +1,7 @@
 // What requests do to Match day.
 import test_tabs { BrowserTab, css }
 import ./rules/club { Club }
+import ./rules/fixtures { game_of }
 import ./visits { ask, club_with, names_on, open_club, open_halves, saved_day }
 
 with test_tabs
@@ -141,4 +142,17 @@ test "the only two keepers are parted in spite of a request, until they're locke
 test "two keepers stay together if there's a third for the other goal" {
   tab = deal_for(club_with(["Ann + Bo"], keepers: ["Ann", "Bo", "Cy"]))
   expect are_always_together(tab, "Ann", "Bo") and are_always_apart(tab, "Ann", "Cy")
+}
+
+test "a request comes before strength, and its two are a regular pair only once it's removed" {
+  var club = club_with(["Ann + Bo"], ratings: [("Ann", 9), ("Bo", 9)])
+  club.games = List.filled(3, game_of([[0, 1], []]))
+  tab = deal_for(club)
+  expect are_always_together(tab, "Ann", "Bo") and tab.count(css(".parted")) == 0
+  expect tab.texts(css(".verdict")) == List.filled(3, "Uneven 29% gap")
+
+  for step in ["Play these teams", "Finish game", "History"] { tab.click(step) }
+  expect tab.texts(css(".pairs li")) == []
+  for step in ["Roster", "Remove the request for Ann and Bo", "History"] { tab.click(step) }
+  expect tab.texts(css(".pairs strong, .pairs .badge")) == ["Ann & Bo", "4 games"]
 }

@@ -2,6 +2,7 @@
 import json { Json }
 import time
 import ./player { Player }
+import ./request { Request }
 import ./shirt { Shirt }
 
 // Older games stay in the history, but have no say in a deal.
@@ -30,6 +31,11 @@ pub fn newer_copies(games: [Game], at: Size) -> Size {
 pub data Pair { first: Size, second: Size, streak: Int }
 
 pub fn Pair.is_regular(self) -> Bool { @streak >= regular_streak }
+
+// Two who are meant to be together aren't a regular pair, however long their streak.
+pub fn Pair.is_requested(self, players: [Player], requests: [Request]) -> Bool {
+  requests.any(request => request.kind == :together and request.is_about(players[@first].id, players[@second].id))
+}
 
 // Every two of these players who were teammates when they last both played. The newest game is
 // first in `games`.

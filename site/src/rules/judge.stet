@@ -15,7 +15,12 @@ const head_count_weight = 400
 const tolerable_percent = 4
 const excess_percent_weight = 250
 
-pub type Judge { team_count: TeamCount, extra: ExtraPlayer, pairs: List<Pair>, pub readonly requests: List<Request> }
+pub type Judge {
+  team_count: TeamCount,
+  extra: ExtraPlayer,
+  pairs: List<Pair>,
+  pub readonly requests: List<Request>,
+}
 
 // A judge is only for seats that have these players, in this order.
 pub fn Judge.new(
@@ -25,7 +30,8 @@ pub fn Judge.new(
   games: [Game],
   requests: [Request] = [],
 ) -> Judge {
-  Judge { team_count, extra, pairs: history.pairs(players, games), requests }
+  pairs = history.pairs(players, games).filter(pair => not pair.is_requested(players, requests))
+  Judge { team_count, extra, pairs, requests }
 }
 
 pub fn Judge.strengths(self, seats: [Seat]) -> List<Strength> {

@@ -32,7 +32,9 @@ pub view HistoryScreen() {
 view RegularPairs() {
   live players = state.club.roster.players
   live pairs = history.pairs(@players, state.club.games)
-    .filter(pair => pair.is_regular())
+    .filter(
+      pair => pair.is_regular() and not pair.is_requested(@players, state.club.roster.requests)
+    )
     .sorted_by(pair => -pair.streak)
 
   <section class="panel">
