@@ -156,3 +156,34 @@ test "a request comes before strength, and its two are a regular pair only once 
   for step in ["Roster", "Remove the request for Ann and Bo", "History"] { tab.click(step) }
   expect tab.texts(css(".pairs strong, .pairs .badge")) == ["Ann & Bo", "4 games"]
 }
+
+fn news_on(tab: BrowserTab) -> List<Text> { tab.texts(css(".news li")) }
+
+test "the requests choose who makes room for a move, and nobody follows a partner until a deal" {
+  tab = start_game(club_with(["Ann + Bo", "Ed + Flo", "Flo + Gus"]))
+  visits.move(tab, "Ann", "Blue")
+  expect news_on(tab) == ["Ann moves to Blue", "Hal moves to Red"]
+  expect broken_in(tab) == ["Keep together Ann and Bo"] and tab.count(css(".suggestion")) == 0
+
+  for step in ["Back to splits", "Deal again"] { tab.click(step) }
+  for offer in saved_day(tab).offers {
+    expect [0, 1, 4, 5, 6].map(id => offer.seats[id].team) == [1, 1, 0, 0, 0]
+  }
+}
+
+test "the requests choose who makes up for leavers, and the record has them where they were" {
+  tab = start_game(club_with(["Ann + Bo", "Ed + Flo", "Flo + Gus"]))
+  for name in ["Cy", "Di"] { tick(tab, name) }
+  expect news_on(tab) == ["Cy leaves Red", "Di leaves Red", "Hal moves to Red"]
+  for step in ["Finish game", "History"] { tab.click(step) }
+  expect tab.texts(css(".past-side span")) == ["Ann, Bo, Cy, Di", "Ed, Flo, Gus, Hal"]
+}
+
+test "a latecomer joins a partner if that moves nobody" {
+  tab = start_game(club_with(["Ivy + Ed", "Jo + Ed"], ratings: [("Gus", 7), ("Hal", 7)]))
+  tick(tab, "Ivy")
+  expect tab.texts(css(".verdict")) == ["Uneven 32% gap"] and broken_in(tab) == []
+  tick(tab, "Jo")
+  expect news_on(tab) == ["Ivy joins Blue", "Jo joins Red"]
+  expect broken_in(tab) == ["Keep together Jo and Ed"]
+}

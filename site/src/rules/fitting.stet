@@ -11,7 +11,7 @@ import ./staying {
 }
 
 // Brings the teams up to date with who's here now. A latecomer goes wherever fewest others have to
-// move, and after that wherever the judge likes best.
+// move, then wherever suits the requests, and after that wherever the judge likes best.
 pub fn refitted(teams: Split, present: [Player], judge: Judge) -> Split {
   proved require has_distinct_ids(teams.seats)
   claim result.players() == present and result.team_count == teams.team_count
@@ -36,7 +36,7 @@ pub fn refitted(teams: Split, present: [Player], judge: Judge) -> Split {
     }
 
     other = with_newcomers_on(team, teams, present, judge)
-    if upheaval(other, teams, judge) < upheaval(best, teams, judge) { best = other }
+    if upheaval(other.seats, teams, judge) < upheaval(best.seats, teams, judge) { best = other }
   }
 
   best
@@ -73,7 +73,7 @@ fn with_newcomers_on(team: Team, teams: Split, present: [Player], judge: Judge) 
     shared_out(draft, teams)
   }
 
-  after = Split.from_draft(shared, teams.team_count, seats => judge.cost(seats))
+  after = settled(shared, teams, judge)
   proof locks.mending_keeps_locks(after.seats, shared, teams.seats, teams.team_count)
   after
 }
@@ -125,14 +125,29 @@ fn is_full(team: Int, placed: [Seat], total: Size, team_count: TeamCount) -> Boo
     or (sizes[team] == least and sizes.count(size => size > least) >= total % team_count)
 }
 
-fn upheaval(after: Split, before: Split, judge: Judge) -> (Size, Int) {
-  proved require has_distinct_ids(before.seats)
-  claim (result.0 == 0) == moves_nobody(after.seats, before.seats)
+// Mends a draft that was made from `before`. The requests may choose who moves, but mending looks
+// only a move ahead, so their choice is dropped if it ends up moving more people.
+fn settled(draft: [Seat], before: Split, judge: Judge) -> Split {
+  require seating.is_everyone_placed(draft, before.team_count)
 
-  movers = after.seats.count(
+  plain = Split.from_draft(draft, before.team_count, seats => judge.cost_without_requests(seats))
+  if not judge.requests.any(request => request.applies(draft)) { return plain }
+
+  asked = Split.from_draft(draft, before.team_count, seats => upheaval(seats, before, judge))
+  if upheaval(asked.seats, before, judge) < upheaval(plain.seats, before, judge) {
+    asked
+  } else {
+    plain
+  }
+}
+
+fn upheaval(after: [Seat], before: Split, judge: Judge) -> (Size, List<Bool>, Int) {
+  claim if has_distinct_ids(before.seats) { (result.0 == 0) == moves_nobody(after, before.seats) }
+
+  movers = after.count(
     seat => before.find(seat.player.id) is some(at) and before.seats[at].team != seat.team
   )
-  (movers, judge.cost(after.seats))
+  (movers, judge.breaches(after), judge.cost(after))
 }
 
 // Locks a player on a team, and moves someone else if that's needed. Returns none if there's no
@@ -156,7 +171,7 @@ pub fn locked_on(teams: Split, at: Size, team: Team, judge: Judge) -> Split? {
 
   var draft = copy teams.seats
   draft[at] = Seat { player: draft[at].player, team, is_locked: true }
-  after = Split.from_draft(draft, teams.team_count, seats => judge.cost(seats))
+  after = settled(draft, teams, judge)
   for other, seat in draft {
     if seat.is_locked and after.seats[other] != seat { return none }
   }
@@ -185,5 +200,5 @@ pub fn unlocked(teams: Split, ids: [Int], judge: Judge) -> Split {
 
   // The draft's sizes are even already, so mending has no cause to release a lock.
   prove is_alternative(draft, draft, teams.team_count)
-  Split.from_draft(draft, teams.team_count, seats => judge.cost(seats))
+  settled(draft, teams, judge)
 }

@@ -1,6 +1,7 @@
 import random { Rng }
-import ./fixtures { rated, sketch, split_of }
+import ./fixtures { game_of, marks, random_requests, random_split, rated, sketch, split_of }
 import ./player { Position }
+import ./request { Request }
 import ./seating { TeamCount }
 
 fn judge_for(teams: Split) -> Judge { Judge(teams.players(), teams.team_count, :plays, []) }
@@ -157,4 +158,104 @@ test "nobody can be moved to a team that's full of locked players" {
 test "unlocking a second keeper sends them to the empty goal" {
   teams = split_of(sketch("KK Oo"))
   expect sides(unlocked(teams, [1], judge_for(teams))) == [0, 1, 1, 0]
+}
+
+type Change = arrival | departure | move | unlocking
+
+// Some of the players have long streaks, which a request can excuse.
+fn judge_with(requests: [Request], present: [Player], team_count: TeamCount) -> Judge {
+  Judge(
+    present,
+    team_count,
+    :plays,
+    List.filled(12, game_of([[0, 1, 2], [3, 4, 5]])),
+    requests: requests,
+  )
+}
+
+// The teams after a change to this player, and each draft that the page could have started from.
+fn changed(
+  teams: Split,
+  change: Change,
+  at: Size,
+  to: Team,
+  requests: [Request],
+) -> (Split, List<List<Seat>>)? {
+  require Set.of(teams.seats.map(seat => seat.player.id)).size == teams.seats.size
+
+  seat = teams.seats[at]
+  (start, end) = (teams.seats[..at], teams.seats[at + 1..])
+  late = Player { ..seat.player, id: teams.seats.size }
+  drafts: List<List<Seat>> = match change {
+    :arrival =>
+      List.filled_by(teams.team_count, team => teams.seats + [Seat { player: late, team }])
+    :departure => [start + end]
+    :move => [start + [Seat { ..seat, team: to, is_locked: true }] + end]
+    :unlocking => [start + [Seat { ..seat, is_locked: false }] + end]
+  }
+
+  present = drafts[0].map(it => it.player)
+  judge = judge_with(requests, present, teams.team_count)
+  after = match change {
+    :arrival | :departure => refitted(teams, present, judge)
+    :move => try locked_on(teams, at, to, judge)
+    :unlocking => unlocked(teams, [seat.player.id], judge)
+  }
+
+  (after, drafts)
+}
+
+fn movers(after: [Seat], draft: [Seat], before: Split) -> Size {
+  after.count(
+    seat => before.find(seat.player.id) is not none
+      and draft.any(other => other.player == seat.player and other.team != seat.team)
+  )
+}
+
+// The draft, and the draft with any one unlocked player moved.
+fn within_one_move(draft: [Seat], team_count: TeamCount) -> List<List<Seat>> {
+  var found = List<List<Seat>>()
+  for at, seat in draft {
+    for team in 0..team_count {
+      if not seat.is_locked or team == seat.team {
+        found.push(draft[..at] + [Seat { ..seat, team }] + draft[at + 1..])
+      }
+    }
+  }
+
+  found
+}
+
+test "requests disturb nobody more, and choose a latecomer's team or the one who moves" {
+  set_time_limit(120s)
+  (team_count, change) = (each(2, 3, 4), Change.all[each(0..4)])
+  var rng = random.new(1), times_moved = 0
+  for _ in 0..4000 {
+    teams = random_split(rng.between(team_count + 1, 12), team_count, edit rng)
+    requests = random_requests(teams.seats.size + 1, edit rng)
+    var at = rng.below(teams.seats.size), to = rng.below(team_count)
+
+    // Only a keeper's lock is likely to be holding anyone in place.
+    if change == :unlocking {
+      at = teams.seats.find_where(seat => seat.is_locked and seat.player.is_keeper()) else at
+    }
+
+    (plain, drafts) = changed(teams, change, at, to, []) else continue
+    (after, _) = changed(teams, change, at, to, requests) else panic("requests refuse no move")
+    moves = movers(after.seats, drafts[0], teams)
+    expect moves <= movers(plain.seats, drafts[0], teams)
+      and after.locks().size >= plain.locks().size
+    if not requests.any(request => request.applies(after.seats)) { continue }
+    times_moved += Int(moves == 1)
+
+    judge = judge_with(requests, after.players(), team_count)
+    for seats in drafts.flat_map(draft => within_one_move(draft, team_count)) {
+      if seating.keeps_rules(seats, team_count) {
+        expect (moves, marks(after.seats, requests), judge.cost(after.seats))
+          <= (movers(seats, drafts[0], teams), marks(seats, requests), judge.cost(seats))
+      }
+    }
+  }
+
+  expect times_moved > 0
 }

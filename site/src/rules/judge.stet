@@ -19,6 +19,7 @@ pub type Judge {
   team_count: TeamCount,
   extra: ExtraPlayer,
   pairs: List<Pair>,
+  requested_pairs: List<Pair>,  // These are meant to be together, so their streaks don't count.
   pub readonly requests: List<Request>,
 }
 
@@ -30,8 +31,10 @@ pub fn Judge.new(
   games: [Game],
   requests: [Request] = [],
 ) -> Judge {
-  pairs = history.pairs(players, games).filter(pair => not pair.is_requested(players, requests))
-  Judge { team_count, extra, pairs, requests }
+  all = history.pairs(players, games)
+  pairs = all.filter(pair => not pair.is_requested(players, requests))
+  requested_pairs = all.filter(pair => pair.is_requested(players, requests))
+  Judge { team_count, extra, pairs, requested_pairs, requests }
 }
 
 pub fn Judge.strengths(self, seats: [Seat]) -> List<Strength> {
@@ -41,7 +44,16 @@ pub fn Judge.strengths(self, seats: [Seat]) -> List<Strength> {
 pub fn Judge.gap_percent(self, seats: [Seat]) -> Int { strength.gap_percent(@strengths(seats)) }
 
 // Lower is better.
-pub fn Judge.cost(self, seats: [Seat]) -> Int { @imbalance(seats) + @staleness(seats) }
+pub fn Judge.cost(self, seats: [Seat]) -> Int { @imbalance(seats) + staleness(seats, @pairs) }
+
+pub fn Judge.cost_without_requests(self, seats: [Seat]) -> Int {
+  @cost(seats) + staleness(seats, @requested_pairs)
+}
+
+// Whether each request is broken. The list that sorts first is the better, since it's from the top.
+pub fn Judge.breaches(self, seats: [Seat]) -> List<Bool> {
+  @requests.map(request => request.is_broken(seats))
+}
 
 pub fn Judge.imbalance(self, seats: [Seat]) -> Int {
   teams = @strengths(seats)
@@ -62,9 +74,9 @@ pub fn Judge.imbalance(self, seats: [Seat]) -> Int {
   cost
 }
 
-fn Judge.staleness(self, seats: [Seat]) -> Int {
+fn staleness(seats: [Seat], pairs: [Pair]) -> Int {
   var cost = 0
-  for pair in @pairs {
+  for pair in pairs {
     if are_teammates(seats, pair) { cost += streak_cost(pair.streak) }
   }
 

@@ -6,7 +6,11 @@ import ./seating { Seat, Team, TeamCount, keeper_count, team_size }
 data Move { at: Size, to: Team }
 
 // Where there's a choice of whom to move, it takes the draft for which `cost` is lowest.
-pub fn mended(draft: [Seat], team_count: TeamCount, cost: pure fn([Seat]) -> Int) -> List<Seat> {
+pub fn mended<C: Ordered + Owned>(
+  draft: [Seat],
+  team_count: TeamCount,
+  cost: pure fn([Seat]) -> C,
+) -> List<Seat> {
   require seating.is_everyone_placed(draft, team_count)
   claim seating.keeps_rules(result, team_count) and has_same_players(result, draft)
   claim if seating.keeps_rules(draft, team_count) { result == draft }
@@ -31,7 +35,11 @@ pub spec fn adds_no_locks(after: [Seat], before: [Seat]) -> Bool {
     and every i, seat in before { not after[i].is_locked or after[i] == seat }
 }
 
-fn even_out(draft: [Seat], team_count: TeamCount, cost: pure fn([Seat]) -> Int) -> List<Seat> {
+fn even_out<C: Ordered + Owned>(
+  draft: [Seat],
+  team_count: TeamCount,
+  cost: pure fn([Seat]) -> C,
+) -> List<Seat> {
   require seating.is_everyone_placed(draft, team_count)
   claim seating.is_everyone_placed(result, team_count) and has_same_players(result, draft)
   claim seating.are_sizes_even(result, team_count) and adds_no_locks(result, draft)
@@ -104,10 +112,10 @@ fn evens_out(seats: [Seat], seat: Seat, to: Int, may_unlock: Bool) -> Bool {
   (may_unlock or not seat.is_locked) and team_size(seats, seat.team) - team_size(seats, to) > 1
 }
 
-fn spread_keepers(
+fn spread_keepers<C: Ordered + Owned>(
   draft: [Seat],
   team_count: TeamCount,
-  cost: pure fn([Seat]) -> Int,
+  cost: pure fn([Seat]) -> C,
 ) -> List<Seat> {
   require seating.is_everyone_placed(draft, team_count), seating.are_sizes_even(draft, team_count)
   claim seating.keeps_rules(result, team_count) and has_same_locks(result, draft)
@@ -131,11 +139,11 @@ fn spread_keepers(
 
 // Moves a spare keeper, and if that would leave the sizes uneven, sends someone to take their
 // place.
-fn with_goal_filled(
+fn with_goal_filled<C: Ordered + Owned>(
   seats: [Seat],
   move: Move,
   team_count: TeamCount,
-  cost: pure fn([Seat]) -> Int,
+  cost: pure fn([Seat]) -> C,
 ) -> List<Seat> {
   require move.at < seats.size, move.to < team_count
   require seating.can_fill_goal(seats, seats[move.at], move.to)

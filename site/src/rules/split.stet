@@ -11,10 +11,10 @@ pub type Split { pub readonly seats: List<Seat>, pub readonly team_count: TeamCo
 pub Split is Json
 
 // The draft, with people moved only if it breaks a rule.
-pub fn Split.from_draft(
+pub fn Split.from_draft<C: Ordered + Owned>(
   draft: [Seat],
   team_count: TeamCount,
-  cost: pure fn([Seat]) -> Int,
+  cost: pure fn([Seat]) -> C,
 ) -> Split {
   require seating.is_everyone_placed(draft, team_count)
   claim result.team_count == team_count and mending.has_same_players(result.seats, draft)
