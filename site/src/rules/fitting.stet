@@ -1,5 +1,6 @@
 // Changes teams that have already been dealt, and disturbs them as little as it can.
 import ./forcing { has_same_locks, is_alternative }
+import ./granting { Search }
 import ./judge { Judge }
 import ./locks { can_keep_locks, has_distinct_ids, is_unlocking, keeps_locks }
 import ./player { Player }
@@ -39,7 +40,28 @@ pub fn refitted(teams: Split, present: [Player], judge: Judge) -> Split {
     if upheaval(other.seats, teams, judge) < upheaval(best.seats, teams, judge) { best = other }
   }
 
-  best
+  late_count = present.count(player => teams.find(player.id) is none)
+  if late_count > 1 { with_newcomers_as_asked(best, teams, judge) } else { best }
+}
+
+// Several latecomers are seated in turn, with no eye to the requests. This seats them again if that
+// would keep more, and leaves everyone else where they are.
+fn with_newcomers_as_asked(teams: Split, before: Split, judge: Judge) -> Split {
+  claim result.team_count == teams.team_count and has_same_locks(result.seats, teams.seats)
+
+  held =
+    teams.seats.map(seat => Seat { ..seat, is_locked: before.find(seat.player.id) is not none })
+  base = Split.from_draft(held, teams.team_count, _ => 0)
+  var search = Search(base, granting.granted(base, judge.requests))
+  found = search.near(base) else panic("what's granted can be kept")
+
+  var draft = copy teams.seats
+  for at, seat in found.seats {
+    if not draft[at].is_locked { draft[at].team = seat.team }
+  }
+
+  prove is_alternative(teams.seats, draft, teams.team_count)
+  Split.from_draft(draft, teams.team_count, _ => 0)
 }
 
 // Any latecomers whom this team can't take are shared among the others.

@@ -6,10 +6,10 @@ import ./seating { TeamCount }
 
 fn judge_for(teams: Split) -> Judge { Judge(teams.players(), teams.team_count, :plays, []) }
 
-fn with_players(teams: Split, present: [Player]) -> Split {
+fn with_players(teams: Split, present: [Player], requests: [Request] = []) -> Split {
   require Set.of(teams.seats.map(seat => seat.player.id)).size == teams.seats.size
 
-  refitted(teams, present, Judge(present, teams.team_count, :plays, []))
+  refitted(teams, present, Judge(present, teams.team_count, :plays, [], requests: requests))
 }
 
 fn sides(teams: Split) -> List<Team> { teams.seats.map(seat => seat.team) }
@@ -258,4 +258,32 @@ test "requests disturb nobody more, and choose a latecomer's team or the one who
   }
 
   expect times_moved > 0
+}
+
+// Every way to seat the latecomers that keeps the rules and moves nobody.
+fn ways_to_join(late: [Player], seats: [Seat], team_count: TeamCount) -> List<List<Seat>> {
+  player = late.first()
+    else return if seating.keeps_rules(seats, team_count) { [seats] } else { [] }
+  List
+    .filled_by(team_count, team => seats + [Seat { player, team }])
+    .flat_map(more => ways_to_join(late[1..], more, team_count))
+}
+
+test "several latecomers at once keep the requests as well as any way that moves nobody" {
+  set_time_limit(120s)
+  (team_count, late_count) = (each(2, 3, 4), each(2, 3, 4))
+  var rng = random.new(1)
+  for _ in 0..300 {
+    teams = crowded_split(team_count, edit rng)
+    late = List.filled_by(late_count, at => {
+      rated(teams.seats.size + at, if rng.below(3) == 0 { :keeper } else { :forward }, 7, 7, 7)
+    })
+
+    present = teams.players() + late
+    requests = random_requests(present.size, edit rng)
+    after = with_players(teams, present, requests: requests)
+    ways = ways_to_join(late, teams.seats, team_count)
+    expect ways.is_empty() or ways.has(after.seats)
+    expect ways.all(seats => marks(after.seats, requests) <= marks(seats, requests))
+  }
 }
