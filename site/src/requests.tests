@@ -2,6 +2,7 @@
 import test_tabs { BrowserTab, css }
 import ./rules/club { Club }
 import ./rules/fixtures { game_of }
+import ./rules/player { Rating }
 import ./visits { ask, club_with, names_on, open_club, open_halves, saved_day }
 
 with test_tabs
@@ -179,11 +180,40 @@ test "the requests choose who makes up for leavers, and the record has them wher
   expect tab.texts(css(".past-side span")) == ["Ann, Bo, Cy, Di", "Ed, Flo, Gus, Hal"]
 }
 
-test "a latecomer joins a partner if that moves nobody" {
+// The two in the swap that's offered for a request, and what's said of it.
+fn remedy_in(tab: BrowserTab) -> List<Text> {
+  tab.texts(css("[aria-label='Broken requests'] :is(.who, .gain)"))
+}
+
+test "a latecomer joins a partner if that moves nobody, and otherwise a swap is offered" {
   tab = start_game(club_with(["Ivy + Ed", "Jo + Ed"], ratings: [("Gus", 7), ("Hal", 7)]))
   tick(tab, "Ivy")
   expect tab.texts(css(".verdict")) == ["Uneven 32% gap"] and broken_in(tab) == []
+  suggested = tab.texts(css(".swap .who"))
+  expect suggested != [] and not suggested.has("Ivy") and not suggested.has("Ed")
   tick(tab, "Jo")
   expect news_on(tab) == ["Ivy joins Blue", "Jo joins Red"]
   expect broken_in(tab) == ["Keep together Jo and Ed"]
+  expect remedy_in(tab) == ["Gus", "Jo", "Mends “Keep together: Jo and Ed”, and leaves a gap of 0%"]
+  tab.click("Make this swap")
+  expect broken_in(tab) == [] and tab.texts(css(".verdict")) == ["Dead even 0% gap"]
+}
+
+test "a swap that mends a request is offered though it widens the gap, in a game or before one" {
+  ratings: [(Str, Rating)] = [("Ann", 7), ("Bo", 7), ("Ed", 8), ("Gus", 8), ("Flo", 4), ("Hal", 4)]
+  tab = open_halves(club_with([], ratings: ratings))
+  if each(false, true) { tab.click("Play these teams") }
+  tab.click("Roster")
+  ask(tab, "Ann / Bo")
+  tab.click("Match day")
+  tab.reload()
+  expect tab.texts(css(".verdict"))[0] == "Dead even 0% gap"
+  expect remedy_in(tab) == ["Ann", "Ed", "Mends “Keep apart: Ann and Bo”, and leaves a gap of 8%"]
+  tab.click("Make this swap")
+  expect broken_in(tab) == [] and tab.texts(css(".verdict"))[0] == "Slight edge 8% gap"
+}
+
+test "a swap that both mends a request and cuts the gap is offered once" {
+  tab = start_game(club_with(["Ann / Bo"], ratings: [("Ann", 9), ("Bo", 9)]))
+  expect tab.texts(css(".gain")) == ["Mends “Keep apart: Ann and Bo”, and leaves a gap of 0%"]
 }

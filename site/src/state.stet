@@ -29,6 +29,7 @@ var steps = History<Matchday>.new(max_steps: 100)
 pub live day = @saved.value
 pub live club = @day.club
 pub live judge = @club.judge()
+pub live remedy = if @day.teams() is some(teams) { swapping.remedy(teams, @judge) } else { none }
 pub live lineups = @day.lineups()
 pub live can_undo = @steps.can_undo()
 pub live can_redo = @steps.can_redo()

@@ -1,6 +1,8 @@
-// Suggests a swap or two that would even out the teams, as after a latecomer has joined one.
+// Suggests a swap or two that would even out the teams, as after a latecomer has joined one, and a
+// swap that would mend a request.
 import ./dealing
 import ./judge { Judge }
+import ./request { Request }
 import ./split { Split }
 
 // Nobody wants to change shirts unless the gap closes by at least this many percent.
@@ -16,21 +18,70 @@ pub data Plan { swaps: List<Swap>, gap_percent: Int, cost: Int }
 
 // The best single swap, and then the best two. Each is left out unless it gains on the one before.
 pub fn plans(teams: Split, judge: Judge) -> List<Plan> {
+  claim every plan in result { breaks_nothing_kept(plan.swaps, teams, judge.requests) }
+
   as_it_is = plan_for([], teams, judge)
   singles = extended(as_it_is, teams, judge).sorted_by(plan => plan.cost)
-  doubles = singles[..min(singles.size, first_swaps_followed)].flat_map(
-    plan => extended(plan, teams, judge)
-  )
+
+  // A first swap may break a request that the second mends, as when two partners change sides.
+  harmless = singles.filter(plan => plan.is_harmless(teams, judge))
+  harmful = singles.filter(plan => not plan.is_harmless(teams, judge))
+  doubles = (best_few(harmless) + best_few(harmful)).flat_map(plan => extended(plan, teams, judge))
 
   var found = List<Plan>()
   for choices in [singles, doubles] {
     to_beat = found.last() else as_it_is
-    if choices.filter(plan => plan.gains_on(to_beat)).min_by(plan => plan.cost) is some(best) {
-      found.push(best)
-    }
+    gainful = choices.filter(plan => plan.gains_on(to_beat) and plan.is_harmless(teams, judge))
+    if gainful.min_by(plan => plan.cost) is some(best) { found.push(best) }
   }
 
   found
+}
+
+fn best_few(sorted: [Plan]) -> [Plan] { sorted[..min(sorted.size, first_swaps_followed)] }
+
+// Whether every request that's broken after the swaps was broken before them.
+pub spec fn breaks_nothing_kept(swaps: [Swap], teams: Split, requests: [Request]) -> Bool {
+  every request in requests {
+    request.is_broken(teams.seats) or not request.is_broken(swapped(teams, swaps).seats)
+  }
+}
+
+fn Plan.is_harmless(self, teams: Split, judge: Judge) -> Bool {
+  if judge.requests.is_empty() { return true }
+  after = swapped(teams, @swaps)
+  judge.requests.all(
+    request => not request.is_broken(after.seats) or request.is_broken(teams.seats)
+  )
+}
+
+// A single swap, and each request that it mends, from the top.
+pub data Remedy { plan: Plan, mended: List<Request> }
+
+// The swap that mends the highest request that one can, breaks none, and leaves the smallest gap.
+pub fn remedy(teams: Split, judge: Judge) -> Remedy? {
+  claim if result is some(found) {
+    after = swapped(teams, found.plan.swaps)
+    breaks_nothing_kept(found.plan.swaps, teams, judge.requests)
+      and not found.mended.is_empty()
+      and every request in found.mended {
+        request.is_broken(teams.seats) and not request.is_broken(after.seats)
+      }
+  }
+
+  broken = judge.requests.filter(request => request.is_broken(teams.seats))
+  if broken.is_empty() { return none }
+  remedies = extended(plan_for([], teams, judge), teams, judge)
+    .filter(plan => plan.is_harmless(teams, judge))
+    .map(plan => {
+      after = swapped(copy teams, plan.swaps)
+      Remedy { plan, mended: broken.filter(request => not request.is_broken(after.seats)) }
+    })
+
+  highest = try broken.first_where(request => remedies.any(it => it.mended.has(request)))
+  remedies
+    .filter(it => it.mended.has(highest))
+    .min_by(it => (it.plan.gap_percent, -it.mended.size, it.plan.cost))
 }
 
 // A swap that's no longer possible is skipped, since the teams may have changed in another tab.

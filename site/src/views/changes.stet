@@ -1,15 +1,16 @@
-// Who has joined, left or moved since the teams were dealt, which requests they break, and the swaps
-// that would help.
+// Who has joined, left or moved since the teams were dealt, which requests they break, and the
+// swaps that would help.
 import icons { Icon }
 import ../jersey { Jersey }
 import ../rules/split { Split }
 import ../rules/swapping { Plan }
 import ../rules/transfers { Transfer }
 import ../state
-import ./request_list { RequestLabel }
+import ./request_list { RequestLabel, title }
 
 pub view Changes(teams: Split) {
-  live plans = swapping.plans(teams, state.judge)
+  // The swap that mends a request is offered beside that request, and needn't be offered twice.
+  live plans = swapping.plans(teams, state.judge).filter(plan => plan != state.remedy?.plan)
 
   if state.news.is_empty() and @plans.is_empty() { return }
   <section class="panel changes" aria-label="Changes">
@@ -25,21 +26,33 @@ pub view Changes(teams: Split) {
         <button class="ghost small" on.click={state.clear_news()}>"Got it"</button>
       </div>
     }
-    for plan in @plans key plan.swaps.size { <Suggestion teams={teams} plan={plan}/> }
+    for plan in @plans key plan.swaps.size {
+      label = if plan.swaps.size == 1 { "Make one swap" } else { "Make two swaps" }
+      <Suggestion teams={teams} plan={plan} label={label}>
+        "Cuts the gap from {state.judge.gap_percent(teams.seats)}% to {plan.gap_percent}%"
+      </Suggestion>
+    }
   </section>
 }
 
-pub view BrokenRequests() {
+pub view BrokenRequests(teams: Split) {
   live broken = state.day.broken_requests()
 
   if @broken.is_empty() { return }
   <section class="panel changes" aria-label="Broken requests">
     <div class="breaks">
-      <h2>if @broken.size == 1 { "Broken request" } else { "Broken requests" }</h2>
+      <h2>
+        if @broken.size == 1 { "Broken request" } else { "Broken requests" }
+      </h2>
       <ul class="broken">
         for request in @broken key request { <li><RequestLabel request={request}/></li> }
       </ul>
     </div>
+    if state.remedy is some(remedy) {
+      <Suggestion teams={teams} plan={remedy.plan} label="Make this swap">
+        "Mends {remedy.mended.map(request => "“{title(request)}”").join(" and ")}, and leaves a gap of {remedy.plan.gap_percent}%"
+      </Suggestion>
+    }
   </section>
 }
 
@@ -53,7 +66,7 @@ fn sentence(transfer: Transfer) -> Text {
   }
 }
 
-view Suggestion(teams: Split, plan: Plan) {
+view Suggestion(teams: Split, plan: Plan, label: Str, children: view()) {
   <div class="suggestion">
     <div class="swaps">
       for swap in plan.swaps key swap.0 {
@@ -64,12 +77,8 @@ view Suggestion(teams: Split, plan: Plan) {
         </span>
       }
     </div>
-    <span class="gain muted">
-      "Cuts the gap from {state.judge.gap_percent(teams.seats)}% to {plan.gap_percent}%"
-    </span>
-    <button on.click={state.swap(plan.swaps)}>
-      if plan.swaps.size == 1 { "Make one swap" } else { "Make two swaps" }
-    </button>
+    <span class="gain muted">children()</span>
+    <button on.click={state.swap(plan.swaps)}>{label}</button>
   </div>
 }
 

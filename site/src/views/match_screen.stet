@@ -81,7 +81,7 @@ view Choosing(teams: Split) {
   <Offers/>
   <tabs.Panel id="offers" class="teams">
     if not state.news.is_empty() { <Changes teams={teams}/> }
-    <BrokenRequests/>
+    <BrokenRequests teams={teams}/>
     <Pitches teams={teams}/>
     <Locks teams={teams}/>
     <Comparison teams={teams}/>
@@ -106,7 +106,7 @@ view Playing(teams: Split) {
     </p>
   </div>
   <Changes teams={teams}/>
-  <BrokenRequests/>
+  <BrokenRequests teams={teams}/>
   <Pitches teams={teams}/>
   <Locks teams={teams}/>
   <Comparison teams={teams}/>

@@ -56,7 +56,7 @@ pub view RequestLabel(request: Request) {
   " "<strong class="names">{names(request)}</strong>
 }
 
-fn title(request: Request) -> Text { "{request.kind.label}: {names(request)}" }
+pub fn title(request: Request) -> Text { "{request.kind.label}: {names(request)}" }
 
 fn names(request: Request) -> Text {
   [request.first, request.second].filter_map(id => state.club.roster.get(id)?.name).join(" and ")
