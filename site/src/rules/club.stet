@@ -31,7 +31,9 @@ pub spec fn Club.with_team_count(self, team_count: TeamCount) -> Club {
 }
 
 // A judge for splits of the players who are here.
-pub fn Club.judge(self) -> Judge { Judge(@roster.present(), @team_count, @extra_player, @games, requests: @roster.requests) }
+pub fn Club.judge(self) -> Judge {
+  Judge(@roster.present(), @team_count, @extra_player, @games, requests: @roster.requests)
+}
 
 // If another team has that shirt, the two trade.
 pub fn Club.set_shirt(edit self, team: Team, shirt: Shirt) {

@@ -40,8 +40,10 @@ pub fn refitted(teams: Split, present: [Player], judge: Judge) -> Split {
     if upheaval(other.seats, teams, judge) < upheaval(best.seats, teams, judge) { best = other }
   }
 
-  late_count = present.count(player => teams.find(player.id) is none)
-  if late_count > 1 { with_newcomers_as_asked(best, teams, judge) } else { best }
+  late = present.filter(player => teams.find(player.id) is none)
+  if late.size <= 1 { return best }
+  prove not has_one_latecomer_at_most(present, teams)
+  with_newcomers_as_asked(best, teams, judge)
 }
 
 // Several latecomers are seated in turn, with no eye to the requests. This seats them again if that

@@ -59,7 +59,11 @@ pub fn random_split(count: Size, team_count: TeamCount, edit rng: Rng) -> Split 
   for id in 0..count {
     position: Position = if rng.below(10) < keepers_in_ten { :keeper } else { :forward }
     player = rated(id, position, 1 + rng.below(10), 1 + rng.below(10), 5)
-    seats.push(Seat { player, team: rng.below(team_count), is_locked: rng.below(10) < locks_in_ten })
+    seats.push(Seat {
+      player,
+      team: rng.below(team_count),
+      is_locked: rng.below(10) < locks_in_ten,
+    })
   }
 
   split_of(seats, team_count: team_count)
@@ -72,7 +76,9 @@ pub fn random_requests(ids: Size, edit rng: Rng) -> List<Request> {
   for _ in 0..tries {
     (one, other) = (rng.below(ids), rng.below(ids))
     if one == other or found.size == 10 or found.any(it => it.is_about(one, other)) { continue }
-    found.push(if rng.below(4) < together_in_four { together(one, other) } else { apart(one, other) })
+    found.push(
+      if rng.below(4) < together_in_four { together(one, other) } else { apart(one, other) }
+    )
   }
 
   found
@@ -99,7 +105,10 @@ pub fn every_deal(base: Split) -> List<List<Seat>> {
   free = List.filled_by(base.seats.size, at => at).filter(at => not base.seats[at].is_locked)
   var found = List<List<Seat>>(), seats = copy base.seats
   for number in 0..base.team_count.pow(free.size) {
-    for digit, at in free { seats[at].team = number / base.team_count.pow(digit) % base.team_count }
+    for digit, at in free {
+      seats[at].team = number / base.team_count.pow(digit) % base.team_count
+    }
+
     if seating.keeps_rules(seats, base.team_count) { found.push(seats) }
   }
 

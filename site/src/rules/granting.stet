@@ -1,9 +1,8 @@
 // Decides which requests a deal keeps, and finds splits that keep them.
-import ./forcing { has_same_locks }
-import ./locks { has_distinct_ids }
+import ./forcing { has_same_locks, teams_with_keeper }
 import ./placing { Puzzle, Solver }
 import ./request { Request, keeps_all }
-import ./seating { Seat, keeper_count }
+import ./seating { Seat, keeper_count, team_size }
 import ./split { Split }
 
 // Whether these seats are another way to deal the split: the same players and locks, with even
@@ -37,7 +36,16 @@ pub fn granted(base: Split, requests: [Request]) -> List<Request> {
   }
 
   var found = List<Request>()
-  for request in requests {
+  for done, request in requests {
+    invariant every kept in found { requests[..done].has(kept) }
+    invariant every at in 0..done {
+      found.has(requests[at]) or not requests[at].applies(base.seats) or every rival: List<Seat> {
+        not is_rival(rival, base)
+          or requests[at].is_broken(rival)
+          or any above in requests[..at] { found.has(above) and above.is_broken(rival) }
+      }
+    }
+
     if not request.applies(base.seats) { continue }
     var search = Search(base, copy found + [request])
     if search.near(base) is not none { found.push(request) }
@@ -49,14 +57,42 @@ pub fn granted(base: Split, requests: [Request]) -> List<Request> {
 // Looks for rivals of `base` that keep some requests. `order` has the seats as the solver takes
 // them.
 pub type Search { pub readonly base: Split, order: List<Int>, solver: Solver }
+  claim is_puzzle_for(@solver.puzzle, @base, @order)
+
+spec fn is_puzzle_for(puzzle: Puzzle, base: Split, order: [Int]) -> Bool {
+  is_permutation(order, range_list(0, base.seats.size))
+    and (every at in order { 0 <= at < base.seats.size })
+    and puzzle.line == order.map(at => base.seats[at])
+    and puzzle.team_count == base.team_count
+    and puzzle.goals == teams_with_keeper(base.seats)
+}
+
+// So if the puzzle has no solution, no rival keeps the requests.
+proof fn rivals_solve_the_puzzle(rival: [Seat], puzzle: Puzzle, base: Split, order: [Int]) {
+  require is_puzzle_for(puzzle, base, order),
+    is_rival(rival, base),
+    keeps_all(rival, puzzle.requests)
+  claim any seats: List<Seat> { puzzle.is_solved_by(seats) }
+
+  seats = order.map(at => rival[at])
+  prove range_list(0, rival.size).map(at => rival[at]) == rival
+  prove is_permutation(seats, rival)
+  prove every team in 0..4 {
+    team_size(seats, team) == team_size(rival, team)
+      and keeper_count(seats, team) == keeper_count(rival, team)
+  }
+
+  forcing.only_locks_bunch_keepers(rival, base.seats, base.team_count)
+  prove puzzle.is_solved_by(seats)
+}
 
 pub fn Search.new(base: Split, take requests: List<Request>) -> Search {
   order = hardest_first(base.seats, requests)
-  teams = List.filled_by(base.team_count, team => team)
+  has_keeper = [0, 1, 2, 3].map(team => keeper_count(base.seats, team) > 0)
   puzzle = Puzzle {
     line: order.map(at => base.seats[at]),
     team_count: base.team_count,
-    goals: teams.count(team => keeper_count(base.seats, team) > 0),
+    goals: has_keeper.count(has => has),
     requests,
   }
 
@@ -77,9 +113,19 @@ pub fn Search.near(edit self, hint: Split) -> Split? {
     every rival: List<Seat> { not is_rival(rival, @base) or not keeps_all(rival, requests) }
   }
 
+  prove every rival: List<Seat> {
+    if is_rival(rival, @base) and keeps_all(rival, requests) {
+      any seats: List<Seat> { @solver.puzzle.is_solved_by(seats) }
+    }
+  } by {
+    rivals_solve_the_puzzle(rival, @solver.puzzle, @base, @order)
+  }
+
   teams = try @solver.solve(@order.map(at => hint.seats[at].team))
   var draft = copy @base.seats
   for turn, at in @order {
+    invariant has_same_locks(draft, @base.seats)
+
     if not draft[at].is_locked { draft[at].team = teams[turn] }
   }
 

@@ -34,7 +34,10 @@ pub fn Pair.is_regular(self) -> Bool { @streak >= regular_streak }
 
 // Two who are meant to be together aren't a regular pair, however long their streak.
 pub fn Pair.is_requested(self, players: [Player], requests: [Request]) -> Bool {
-  requests.any(request => request.kind == :together and request.is_about(players[@first].id, players[@second].id))
+  requests.any(
+    request => request.kind == :together
+      and request.is_about(players[@first].id, players[@second].id)
+  )
 }
 
 // Every two of these players who were teammates when they last both played. The newest game is

@@ -7,6 +7,7 @@ import ./club { Club, is_record_of }
 import ./dealing
 import ./fitting
 import ./forcing { has_same_locks, is_alternative }
+import ./granting { keeps_all_it_can }
 import ./locks { can_keep_locks, has_distinct_ids, is_unlocking, keeps_locks }
 import ./player { Player }
 import ./poster { Lineup }
@@ -44,6 +45,13 @@ pub type Matchday {
   claim every pub method except [reopen] {
     if old @kickoff is not none {
       goes_on(self, old self) or (@kickoff is none and is_newest_game(@club, old self))
+    }
+  }
+  // A split that appears beside the chosen one is newly dealt, and so keeps all the requests it
+  // can.
+  claim every pub method {
+    every at, offer in @offers {
+      at == @chosen or (old @offers).has(offer) or keeps_all_it_can(offer, @club.roster.requests)
     }
   }
 
@@ -197,10 +205,16 @@ pub fn Matchday.broken_requests(self) -> List<Request> {
   }
 
   teams = @teams() else return []
+  proof ids_are_distinct(teams, @club)
+  prove every request in @club.roster.requests {
+    request.is_broken(teams.seats) == goes_against(request, teams)
+  }
+
   @club.roster.requests.filter(request => request.is_broken(teams.seats))
 }
 
-// The ticket's meaning of a broken request. The code goes by request.stet, so this looks for itself.
+// The ticket's meaning of a broken request. The code goes by request.stet, so this looks for
+// itself.
 spec fn goes_against(request: Request, teams: Split) -> Bool {
   one = teams.team_of(request.first) else return false
   other = teams.team_of(request.second) else return false
@@ -217,6 +231,10 @@ pub fn Matchday.deal(edit self, edit rng: Rng) {
   claim if old @kickoff is not none { identical(self, old self) }
   claim if (old self).teams() is some(before) {
     every offer in @offers { not old @can_deal() or dealing.is_redeal(offer, before) }
+  }
+
+  claim if old @can_deal() {
+    every offer in @offers { keeps_all_it_can(offer, @club.roster.requests) }
   }
 
   if @can_deal() {
@@ -289,6 +307,11 @@ pub fn Matchday.set_club(edit self, take club: Club, edit rng: Rng) {
     moves_nobody(after.seats, before.seats)
   }
 
+  // A new number of teams is a new deal.
+  claim if @club.team_count != old @club.team_count {
+    every offer in @offers { keeps_all_it_can(offer, @club.roster.requests) }
+  }
+
   if @kickoff is some(kickoff) {
     club.team_count = @club.team_count
     if not has_enough_players(club) {
@@ -316,6 +339,11 @@ fn Matchday.around(self, take teams: Split, take club: Club, edit rng: Rng) -> M
     and result.kickoff == @kickoff
   claim every offer in result.offers { dealing.is_redeal(offer, old teams) }
   claim @kickoff is none or goes_on(result, self)
+  claim every at, offer in result.offers {
+    at == result.chosen
+      or @offers.has(offer)
+      or keeps_all_it_can(offer, result.club.roster.requests)
+  }
 
   if @is_playing() {
     earlier_places = record.left_behind(@earlier_places, @offers[@chosen], teams, club.roster)
@@ -325,6 +353,7 @@ fn Matchday.around(self, take teams: Split, take club: Club, edit rng: Rng) -> M
   var offers: List<Split> = [copy teams]
   for at, other in @offers {
     invariant every offer in offers { dealing.is_redeal(offer, teams) }
+    invariant every offer in offers[1..] { @offers.has(offer) }
 
     if at != @chosen
         and is_for(other, club)
@@ -336,6 +365,10 @@ fn Matchday.around(self, take teams: Split, take club: Club, edit rng: Rng) -> M
   }
 
   offers.append(dealing.more_offers(teams, offers, club.judge(), edit rng))
+  prove every offer in offers[1..] {
+    @offers.has(offer) or keeps_all_it_can(offer, club.roster.requests)
+  }
+
   chosen = min(@chosen, offers.size - 1)
   offers.insert(chosen, offers.remove(0))
   Matchday { club, offers, chosen }

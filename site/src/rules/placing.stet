@@ -29,13 +29,18 @@ data Stage {
 spec fn Puzzle.leads_to(self, stage: Stage, seats: [Seat]) -> Bool {
   @is_solved_by(seats)
     and stage.turn <= seats.size
-    and (every team in 0..max_teams {
-      stage.sizes[team] == team_size(seats[..stage.turn], team)
-        and stage.has_keeper[team] == (keeper_count(seats[..stage.turn], team) > 0)
-    })
+    and has_counts(seats[..stage.turn], stage.sizes, stage.has_keeper)
     and every demand in stage.demands {
-      every seat in seats { seat.player.id != demand.id or demand.kind.allows(seat.team, demand.team) }
+      every seat in seats {
+        seat.player.id != demand.id or demand.kind.allows(seat.team, demand.team)
+      }
     }
+}
+
+spec fn has_counts(placed: [Seat], sizes: [Int; max_teams], has_keeper: [Bool; max_teams]) -> Bool {
+  every team in 0..max_teams {
+    sizes[team] == team_size(placed, team) and has_keeper[team] == (keeper_count(placed, team) > 0)
+  }
 }
 
 spec fn Puzzle.is_dead_end(self, stage: Stage) -> Bool {
@@ -97,13 +102,23 @@ fn Puzzle.after(self, stage: Stage, team: Team) -> Stage? {
   sizes[team] += 1
   if seat.player.is_keeper() { has_keeper[team] = true }
 
-  waiting = @line[stage.turn + 1..]
-  if not can_end_even(sizes, @line.size, @team_count) { return none }
-  if has_keeper.count(has => has) + waiting.count(other => other.player.is_keeper()) < @goals {
-    return none
+  // Neither of the next two tests turns away a solution.
+  prove every seats: List<Seat> {
+    if @leads_to(stage, seats) and seats[stage.turn].team == team {
+      has_counts(seats[..stage.turn + 1], sizes, has_keeper)
+        and can_end_even(sizes, @line.size, @team_count)
+        and most_goals(has_keeper, @line[stage.turn + 1..]) >= @goals
+    }
+  } by {
+    solutions_look_hopeful(self, seats, stage.turn + 1, sizes, has_keeper)
   }
 
-  demands = stage.demands.filter(demand => demand.id != id) + demands_by(id, team, waiting, @requests)
+  waiting = @line[stage.turn + 1..]
+  if not can_end_even(sizes, @line.size, @team_count) { return none }
+  if most_goals(has_keeper, waiting) < @goals { return none }
+
+  demands =
+    stage.demands.filter(demand => demand.id != id) + demands_by(id, team, waiting, @requests)
   Stage { turn: stage.turn + 1, sizes, has_keeper, demands }
 }
 
@@ -113,9 +128,45 @@ fn can_end_even(sizes: [Int; max_teams], total: Size, team_count: TeamCount) -> 
   sizes.all(size => size <= least + 1) and sizes.count(size => size > least) <= total % team_count
 }
 
+// The most teams that could end up with a keeper.
+fn most_goals(has_keeper: [Bool; max_teams], waiting: [Seat]) -> Int {
+  has_keeper.count(has => has) + waiting.count(seat => seat.player.is_keeper())
+}
+
+proof fn solutions_look_hopeful(
+  puzzle: Puzzle,
+  seats: [Seat],
+  turn: Size,
+  sizes: [Int; max_teams],
+  has_keeper: [Bool; max_teams],
+) {
+  require puzzle.is_solved_by(seats),
+    turn <= seats.size,
+    has_counts(seats[..turn], sizes, has_keeper)
+  claim can_end_even(sizes, seats.size, puzzle.team_count)
+  claim most_goals(has_keeper, puzzle.line[turn..]) >= puzzle.goals
+
+  rest = seats[turn..]
+  forcing.sizes_are_near_average(seats, puzzle.team_count)
+  prove seats.size
+    == team_size(seats, 0) + team_size(seats, 1) + team_size(seats, 2) + team_size(seats, 3)
+  prove every team in puzzle.team_count..4 { team_size(seats, team) == 0 }
+  prove every team in 0..4 { sizes[team] <= team_size(seats, team) }
+  prove every team in 0..4 {
+    keeper_count(seats, team) == keeper_count(seats[..turn], team) + keeper_count(rest, team)
+  }
+
+  prove rest.count(seat => seat.player.is_keeper())
+    == puzzle.line[turn..].count(seat => seat.player.is_keeper())
+  prove rest.count(seat => seat.player.is_keeper())
+    == keeper_count(rest, 0) + keeper_count(rest, 1) + keeper_count(rest, 2) + keeper_count(rest, 3)
+}
+
 // What this player's being on this team asks of those who are still waiting.
 fn demands_by(id: Int, team: Team, waiting: [Seat], requests: [Request]) -> List<Demand> {
   requests
-    .filter(request => request.names(id) and waiting.any(seat => seat.player.id == request.partner_of(id)))
+    .filter(
+      request => request.names(id) and waiting.any(seat => seat.player.id == request.partner_of(id))
+    )
     .map(request => Demand { id: request.partner_of(id), kind: request.kind, team })
 }

@@ -21,7 +21,9 @@ pub Request is Json
 
 pub fn Request.names(self, id: Int) -> Bool { @first == id or @second == id }
 
-pub fn Request.partner_of(self, id: Int) -> Int { if id == @first { @second } else { @first } }
+pub fn Request.partner_of(self, id: Int) -> Int {
+  if id == @first { @second } else { @first }
+}
 
 pub fn Request.is_about(self, one: Int, other: Int) -> Bool {
   (@first == one and @second == other) or (@first == other and @second == one)
@@ -33,8 +35,10 @@ pub fn Request.applies(self, seats: [Seat]) -> Bool {
 
 // A request that doesn't apply isn't broken.
 pub fn Request.is_broken(self, seats: [Seat]) -> Bool {
-  seats.any(one => one.player.id == @first
-    and seats.any(other => other.player.id == @second and not @kind.allows(one.team, other.team)))
+  seats.any(
+    one => one.player.id == @first
+      and seats.any(other => other.player.id == @second and not @kind.allows(one.team, other.team))
+  )
 }
 
 pub fn keeps_all(seats: [Seat], requests: [Request]) -> Bool {

@@ -48,6 +48,8 @@ pub spec fn breaks_nothing_kept(swaps: [Swap], teams: Split, requests: [Request]
 }
 
 fn Plan.is_harmless(self, teams: Split, judge: Judge) -> Bool {
+  claim result == breaks_nothing_kept(@swaps, teams, judge.requests)
+
   if judge.requests.is_empty() { return true }
   after = swapped(teams, @swaps)
   judge.requests.all(
@@ -71,17 +73,18 @@ pub fn remedy(teams: Split, judge: Judge) -> Remedy? {
 
   broken = judge.requests.filter(request => request.is_broken(teams.seats))
   if broken.is_empty() { return none }
-  remedies = extended(plan_for([], teams, judge), teams, judge)
+  harmless = extended(plan_for([], teams, judge), teams, judge)
     .filter(plan => plan.is_harmless(teams, judge))
-    .map(plan => {
-      after = swapped(copy teams, plan.swaps)
-      Remedy { plan, mended: broken.filter(request => not request.is_broken(after.seats)) }
-    })
+  highest = try broken.first_where(request => harmless.any(plan => plan.keeps(request, teams)))
+  best = try harmless
+    .filter(plan => plan.keeps(highest, teams))
+    .min_by(plan => (plan.gap_percent, plan.cost))
 
-  highest = try broken.first_where(request => remedies.any(it => it.mended.has(request)))
-  remedies
-    .filter(it => it.mended.has(highest))
-    .min_by(it => (it.plan.gap_percent, -it.mended.size, it.plan.cost))
+  Remedy { plan: best, mended: broken.filter(request => best.keeps(request, teams)) }
+}
+
+fn Plan.keeps(self, request: Request, teams: Split) -> Bool {
+  not request.is_broken(swapped(teams, @swaps).seats)
 }
 
 // A swap that's no longer possible is skipped, since the teams may have changed in another tab.

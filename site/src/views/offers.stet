@@ -37,7 +37,9 @@ view Offer(at: Size) {
     <Verdict gap={state.judge.gap_percent(offer.seats)}/>
     if not requests.is_empty() {
       kept = requests.count(request => not request.is_broken(offer.seats))
-      <small class="keeps">"Keeps {kept} of {requests.size.with_noun("request", "requests")}"</small>
+      <small class="keeps">
+        "Keeps {kept} of {requests.size.with_noun("request", "requests")}"
+      </small>
     }
     if regulars > 0 {
       <small class="parted">
