@@ -85,7 +85,6 @@ pub proof fn a_latecomer_fits_in(players: [Player], late: Size, before: Split) {
     before.seats[..late] + [Seat { player: players[late], team: smallest }] + before.seats[late..]
 
   prove moves_nobody(seats, before.seats)
-  prove keeps_locks(seats, before.seats, before.team_count)
   prove seating.is_everyone_placed(seats, before.team_count)
     and seating.are_sizes_even(seats, before.team_count)
   if not players[late].is_keeper() and not are_keepers_bunched(before) {
@@ -113,7 +112,6 @@ pub proof fn locks_matter_only_to_bunched_keepers(seats: [Seat], before: Split) 
   claim seating.are_sizes_even(seats, before.team_count)
   claim are_keepers_bunched(before) or seating.keeps_rules(seats, before.team_count)
 
-  prove every team in 0..4 { team_size(seats, team) == team_size(before.seats, team) }
   prove every team in 0..4 {
     keeper_count(seats, team) == keeper_count(before.seats, team)
   }
