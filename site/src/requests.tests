@@ -2,7 +2,7 @@
 import test_tabs { BrowserTab, css }
 import ./rules/club { Club }
 import ./rules/fixtures { game_of }
-import ./rules/player { Rating }
+import ./rules/player { Player, Rating }
 import ./visits { ask, club_with, names_on, open_club, open_halves, saved_day }
 
 with test_tabs
@@ -117,6 +117,7 @@ test "even sizes come before a request, even if that leaves one split to offer" 
   tab = deal_for(club_with(["Ann + Bo", "Bo + Cy", "Cy + Di", "Di + Ed"]))
   expect teams_of(tab, "Ann") == [["Ann", "Bo", "Cy", "Di"]]
   expect tab.texts(css(".keeps")) == ["Keeps 3 of 4 requests"]
+  expect tab.has_text(css(".teams"), "That takes more players, or fewer locks or requests.")
   tick(tab, "Ivy")
   tab.click("Deal again")
   expect teams_of(tab, "Ann") == [["Ann", "Bo", "Cy", "Di", "Ed"]]
@@ -216,4 +217,33 @@ test "a swap that mends a request is offered though it widens the gap, in a game
 test "a swap that both mends a request and cuts the gap is offered once" {
   tab = start_game(club_with(["Ann / Bo"], ratings: [("Ann", 9), ("Bo", 9)]))
   expect tab.texts(css(".gain")) == ["Mends “Keep apart: Ann and Bo”, and leaves a gap of 0%"]
+}
+
+test "ten requests about very long names fit a phone" {
+  set_time_limit(120s)
+  var club = club_with([
+    "Ann + Bo", "Ann + Ed", "Ann / Cy", "Ann / Di", "Ann + Flo", "Bo + Gus", "Cy + Hal", "Ed / Flo",
+    "Gus / Hal", "Di + Ed",
+  ])
+
+  for id in [0, 1] {
+    club.roster.update(Player { id, name: "Featherstonehaugh{id}".repeat(3) })
+  }
+
+  tab = open_halves(club)
+  tab.resize(360, 740)
+  for step in [
+    "Roster", "Add request", "Cancel", "Match day", "Play these teams", "Make this swap",
+  ] {
+    tab.click(step)
+    expect not tab.overflows_horizontally(css("html"))
+  }
+}
+
+test "random clicking and typing never breaks a page that has requests" {
+  set_time_limit(120s)
+  tab = open_halves(club_with(["Ann + Ed", "Bo / Cy", "Ivy + Ann", "Ed / Ivy"], keepers: [
+    "Ann", "Hal",
+  ]))
+  tab.run_random_steps(100)
 }

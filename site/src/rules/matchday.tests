@@ -1,5 +1,5 @@
 import ./difference
-import ./fixtures { split_of }
+import ./fixtures { every_deal, marks, random_requests, split_of }
 import ./player { Player, Position }
 import ./sample
 import ./seating { TeamCount }
@@ -212,5 +212,32 @@ test "whatever happens in a game, it's filed once, with each player where they l
     }
 
     expect recorded.sorted() == expected.map((id, team) => (id, team)).sorted()
+  }
+}
+
+test "whatever happens, each split that's dealt keeps the requests as well as any could" {
+  set_time_limit(120s)
+  var rng = random.new(each(0..30)), day = dealt_day(6, edit rng)
+  requests = random_requests(8, edit rng)
+  chosen = copy day.offers[day.chosen]
+  day.change_club(
+    edit rng,
+    club => for request in requests {
+      club.roster.add_request(request) catch _ { panic("the request is allowed") }
+    },
+  )
+
+  expect day.teams() == chosen
+  for _ in 0..12 {
+    (before, step) = (copy day, random_step(edit rng))
+    if step is :tick(8..=11, true) | :kick_off { continue }
+    day.take_step(step, edit rng)
+    listed = day.club.roster.requests
+    best = every_deal(day.teams() else continue).map(seats => marks(seats, listed)).min()
+    for at, offer in day.offers {
+      if step == :deal or (at != day.chosen and not before.offers.has(offer)) {
+        expect marks(offer.seats, listed) == best
+      }
+    }
   }
 }

@@ -9,7 +9,7 @@
 
 .who, .swap { display: inline-flex; align-items: center; gap: 0.35rem; margin: 0; font-weight: 650; overflow-wrap: anywhere }
 .swap { gap: 0.5rem }
-.gain { flex: 1 1 8rem }
+.gain { flex: 1 1 8rem; overflow-wrap: anywhere }
 .suggestion button { border: 1px solid #e0a42099; background: var(--card) }
 
 @media (width < 40rem) {

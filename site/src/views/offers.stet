@@ -20,8 +20,11 @@ pub view Offers() {
     view label(at) { <Offer at={at}/> }
   </tabs.Tabs>
   if @count < offer_count {
+    seats = state.day.teams()?.seats else return
+    has_requests = state.club.roster.requests.any(request => request.applies(seats))
     <p class="muted">
-      "No other split turned up that's noticeably different. That takes more players, or fewer locks."
+      "No other split turned up that's noticeably different. That takes more players, or fewer locks"
+      if has_requests { " or requests." } else { "." }
     </p>
   }
 }
