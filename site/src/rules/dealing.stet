@@ -62,8 +62,8 @@ fn deal(edit search: Search, earlier: [Split], judge: Judge, edit rng: Rng) -> S
   found.min_by(teams => rank(teams, search.requests(), judge))
 }
 
-// A scatter shares out even the spare keepers. Requests can undo that, and then the tries where
-// they didn't come first.
+// Lower is better. A scatter shares out even the spare keepers, but requests can bunch them again,
+// so a try that has avoided that is preferred.
 fn rank(teams: Split, granted: [Request], judge: Judge) -> (Int, Int) {
   bunching = strength.spread(judge.strengths(teams.seats), team => team.head_count(:keeper))
   (if granted.is_empty() { 0 } else { bunching }, judge.cost(teams.seats))
