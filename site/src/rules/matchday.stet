@@ -8,6 +8,7 @@ import ./dealing
 import ./fitting
 import ./forcing { has_same_locks, is_alternative }
 import ./granting { keeps_all_it_can }
+import ./hand_swap { Refusal }
 import ./locks { can_keep_locks, has_distinct_ids, is_unlocking, keeps_locks }
 import ./player { Player }
 import ./poster { Lineup }
@@ -432,6 +433,11 @@ pub fn Matchday.swap(edit self, swaps: [Swap], edit rng: Rng) {
   }
 
   self = @around(swapping.swapped(copy (@teams() else return), swaps), copy @club, edit rng)
+}
+
+pub fn Matchday.swap_by_hand(edit self, one: Int, other: Int, edit rng: Rng) {
+  teams = @teams() else fail Refusal.not_playing
+  self = @around(hand_swap.swapped(teams, one, other), copy @club, edit rng)
 }
 
 pub fn Matchday.kick_off(edit self, kickoff: Kickoff) {

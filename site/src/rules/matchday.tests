@@ -32,6 +32,19 @@ test "locking a player changes nothing else about the chosen teams" {
   expect day.chosen == 2 and day.offers[2].seats.map(seat => seat.team) == before
 }
 
+test "a swap by hand changes the chosen split, and the others follow as for a suggested one" {
+  var rng = random.new(each(0..4)), day = dealt_day(12, edit rng)
+  day.choose(1)
+  ids = [0, 1].filter_map(
+    team => day.offers[1].members(team).first_where(seat => seat.is_free_outfielder())?.player.id
+  )
+  var suggested = copy day, same_rng = copy rng
+  suggested.swap([(ids[0], ids[1])], edit same_rng)
+  day.swap_by_hand(ids[0], ids[1], edit rng)
+  expect day == suggested and day.chosen == 1
+  expect day.offers[1].team_of(ids[0]) == 1 and day.offers[1].team_of(ids[1]) == 0
+}
+
 test "a lock outlasts a change in the number of teams, unless its team has gone" {
   var rng = random.new(1), day = dealt_day(12, edit rng)
   day.lock(0, 1, edit rng)
@@ -125,6 +138,7 @@ type Step =
   | lock(Id, Team)
   | unlock(Id)
   | swap(Id, Id)
+  | swap_by_hand(Id, Id)
   | kick_off
   | reopen
   | finish
@@ -145,6 +159,7 @@ fn Matchday.take_step(edit self, step: Step, edit rng: Rng) {
     :lock(id, team) => @lock(id, team, edit rng) catch NoRoom(_) {}
     :unlock(id) => @unlock([id], edit rng)
     :swap(one, other) => @swap([(one, other)], edit rng)
+    :swap_by_hand(one, other) => @swap_by_hand(one, other, edit rng) catch Refusal(_) {}
     :kick_off => @kick_off(noon)
     :reopen => @reopen(edit rng)
     :finish => @finish()
@@ -169,7 +184,7 @@ test "after any steps, the offers differ, share their locks, and can be saved" (
 // Mostly comings and goings, since it takes a few to force a move.
 fn random_step(edit rng: Rng) -> Step {
   (id, other, team) = (rng.below(12), rng.below(12), rng.below(4))
-  match rng.below(20) {
+  match rng.below(23) {
     0..=6 => :tick(id, false)
     7..=9 => :tick(id, true)
     10 => :remove(id)
@@ -179,6 +194,7 @@ fn random_step(edit rng: Rng) -> Step {
     15..=16 => :swap(id, other)
     17 => :teams(rng.between(2, 4))
     18 => :kick_off
+    19..=21 => :swap_by_hand(id, other)
     else => :deal
   }
 }
