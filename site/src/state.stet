@@ -196,6 +196,12 @@ pub fn unlock(ids: [Int]) { adjust((edit it, edit rng) => it.unlock(ids, edit rn
 
 pub fn swap(swaps: [Swap]) { adjust((edit it, edit rng) => it.swap(swaps, edit rng)) }
 
+pub fn swap_by_hand(one: Int, other: Int) {
+  // A tab that's behind has to show what a refusal speaks of, and Undo has to take just the swap.
+  @saved.read_again()
+  adjust((edit it, edit rng) => it.swap_by_hand(one, other, edit rng))
+}
+
 pub fn kick_off() {
   kickoff = Kickoff { at: Clock.now(), day: today() }
   change((edit it, _) => it.kick_off(kickoff))

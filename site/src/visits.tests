@@ -91,13 +91,14 @@ pub fn ask(tab: BrowserTab, request: Str) {
   tab.click("Save")
 }
 
-fn open_split(take club: Club, red: [Str], blue: [Str]) -> BrowserTab {
+pub fn open_split(take club: Club, red: [Str], blue: [Str], yellow: [Str] = []) -> BrowserTab {
   for player in copy club.roster.players {
-    club.roster.set_present([player.id], red.has(player.name) or blue.has(player.name))
+    club.roster.set_present([player.id], (red + blue + yellow).has(player.name))
   }
 
-  teams =
-    split_of(club.roster.present().map(player => Seat { player, team: Int(blue.has(player.name)) }))
+  if not yellow.is_empty() { club.team_count = 3 }
+  seats = club.roster.present().map(player => Seat { player, team: if yellow.has(player.name) { 2 } else { Int(blue.has(player.name)) } })
+  teams = split_of(seats, team_count: club.team_count)
   open_saved("\{\"club\": {json.encode(club)}, \"offers\": [{json.encode(teams)}]}", "/")
 }
 

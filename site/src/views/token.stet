@@ -6,8 +6,11 @@ import ../jersey { Jersey }
 import ../rules/seating { Seat }
 import ../state
 import ./carrying
+import ./swap_list { SwapDialog }
 
 pub view Token(seat: Seat) {
+  var is_swapping = false
+
   fn toggle_lock() {
     if seat.is_locked {
       state.unlock([seat.player.id])
@@ -42,9 +45,15 @@ pub view Token(seat: Seat) {
           <Jersey/>"Move to {shirt.label} and lock"
         </menus.MenuItem>
       }
+      <menus.MenuItem on.click={@is_swapping = true}>
+        <Icon name={icons.arrow_left_right}/>"Swap with…"
+      </menus.MenuItem>
       <menus.MenuItem on.click={state.set_present([player.id], false)}>
         <Icon name={icons.log_out}/>"Not playing"
       </menus.MenuItem>
     </menus.Menu>
+    if @is_swapping {
+      <SwapDialog seat={seat} on.close={@is_swapping = false}/>
+    }
   </li>
 }
