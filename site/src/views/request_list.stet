@@ -10,7 +10,7 @@ import ./attendance
 pub view RequestList() {
   var is_adding = false
 
-  <section class="panel" aria-label="Requests">
+  <section id="requests" class="panel" aria-label="Requests">
     <header>
       <h2>"Requests"</h2>
       <button on.click={@is_adding = true}><Icon name={icons.plus}/>"Add request"</button>

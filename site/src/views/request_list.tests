@@ -1,4 +1,7 @@
 import test_tabs { BrowserTab, css, open_blank_tab, open_tab, role }
+import time
+import ../rules/fixtures { apart }
+import ../rules/sample
 import ../visits { ask, choose_file, club_with, open_club, tap_unheard }
 
 with test_tabs
@@ -118,4 +121,42 @@ test "a request is moved by two taps on a phone, and Undo puts it back" {
   expect list_in(tab) == [bo_ed, ann_bo, cy_di]
   tab.tap("Undo")
   expect list_in(tab) == [ann_bo, cy_di, bo_ed]
+}
+
+// Whether it's all between the phone's bars, at the top and the bottom of the window.
+fn is_in_sight(tab: BrowserTab, target: Str) -> Bool {
+  (box, top, bottom) = (
+    tab.bounding_box(target),
+    tab.bounding_box(css(".shell > header")),
+    tab.bounding_box(css(".shell > header nav")),
+  )
+  box.y >= top.y + top.height and box.y + box.height <= bottom.y
+}
+
+test "on a phone, a link at the top of a long roster leads to the requests, each time" {
+  set_time_limit(120s)
+  tab = open_blank_tab()
+  tab.add_touch_screen()
+  tab.resize(360, 640)
+
+  // A full list is long enough to be scrolled right up to the top bar.
+  var club = sample.club_on(time.date(Clock.now()))
+  for id in 0..each(0, 10) { club.roster.add_request(apart(id, id + 1)) }
+  _ = open_club(club)
+  tab.visit("/")
+  tab.tap("Roster")
+  link = role(:link, "Requests")
+  for _ in 0..2 {
+    expect is_in_sight(tab, link) and not is_in_sight(tab, "Add request")
+    tab.tap(link)
+    expect is_in_sight(tab, "Add request")
+    tab.scroll_by(css("html"), 0, -5000)
+  }
+}
+
+test "a link leads to the requests only if there are players to ask about" {
+  tab = open_list([])
+  expect tab.is_visible(role(:link, "Requests"))
+  empty = open_tab("/roster", browser: "phone")
+  expect empty.is_visible("Add player") and not empty.is_visible(role(:link, "Requests"))
 }

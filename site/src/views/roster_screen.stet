@@ -21,6 +21,7 @@ pub view RosterScreen() {
         </p>
       </hgroup>
       <div class="row">
+        if not state.club.roster.players.is_empty() { <a href="#requests">"Requests"</a> }
         <button on.click={@is_pasting = true}>
           <Icon name={icons.clipboard_paste}/>"Paste a list"
         </button>
