@@ -97,7 +97,11 @@ pub fn open_split(take club: Club, red: [Str], blue: [Str], yellow: [Str] = []) 
   }
 
   if not yellow.is_empty() { club.team_count = 3 }
-  seats = club.roster.present().map(player => Seat { player, team: if yellow.has(player.name) { 2 } else { Int(blue.has(player.name)) } })
+  seats = club.roster.present().map(player => Seat {
+    player,
+    team: if yellow.has(player.name) { 2 } else { Int(blue.has(player.name)) },
+  })
+
   teams = split_of(seats, team_count: club.team_count)
   open_saved("\{\"club\": {json.encode(club)}, \"offers\": [{json.encode(teams)}]}", "/")
 }
