@@ -436,6 +436,42 @@ pub fn Matchday.swap(edit self, swaps: [Swap], edit rng: Rng) {
 }
 
 pub fn Matchday.swap_by_hand(edit self, one: Int, other: Int, edit rng: Rng) {
+  claim is_rearranged(self, old self)
+  claim if fails { identical(self, old self) }
+  claim succeeds
+    == ((old self).teams() is some(before) and hand_swap.is_possible(before, one, other))
+  claim if fails refusal {
+    if (old self).teams() is some(before) {
+      hand_swap.is_true(refusal, before, one, other)
+    } else {
+      refusal == :not_playing
+    }
+  }
+
+  claim if succeeds and (old self).teams() is some(before) {
+    hand_swap.is_made(@offers[@chosen], before, one, other)
+      and every offer in @offers { dealing.is_redeal(offer, before) }
+  }
+
+  // Whatever comes of it, no lock changes, and nobody moves who's locked or wasn't picked.
+  claim if (old self).teams() is some(before) {
+    every at, seat in before.seats {
+      now = @offers[@chosen].seats[at]
+      now.is_locked == seat.is_locked
+        and (now == seat
+          or (not seat.is_locked and (seat.player.id == one or seat.player.id == other)))
+    }
+  }
+
+  // In a game's record, each counts for the side that the other was on.
+  claim if succeeds and @is_playing() and (old self).teams() is some(before) {
+    every team: Team {
+      record.counts_for(team, one, @earlier_places, @offers[0]) == (before.team_of(other) == team)
+        and record.counts_for(team, other, @earlier_places, @offers[0])
+          == (before.team_of(one) == team)
+    }
+  }
+
   teams = @teams() else fail Refusal.not_playing
   self = @around(hand_swap.swapped(teams, one, other), copy @club, edit rng)
 }
