@@ -260,3 +260,60 @@ test "spare keepers are still shared evenly, unless the requests rule that out" 
   best = offers_for(players, 2, requests: requests)[0]
   expect seating.keeper_count(best.seats, best.seats[0].team) == keepers
 }
+
+// The splits that the rules allow, and that keep the requests as well as any could.
+fn allowed_splits(base: Split, requests: [Request]) -> List<Split> {
+  deals = every_deal(base)
+  best = deals.map(seats => marks(seats, requests)).min()
+  deals
+    .filter(seats => marks(seats, requests) == best)
+    .map(seats => split_of(seats, team_count: base.team_count))
+}
+
+// Random teams in which all but `free` players are locked, and half the time some requests.
+fn locked_deal(team_count: TeamCount, free: Size, edit rng: Rng) -> (Split, Judge) {
+  var seats = copy random_split(rng.between(free, free + 8), team_count, edit rng).seats
+  for at in 0..seats.size { seats[at].is_locked = at >= free }
+  requests = if rng.below(2) == 0 { [] } else { random_requests(2 * seats.size, edit rng) }
+  base = split_of(seats, team_count: team_count)
+  (base, Judge(base.players(), team_count, :plays, [], requests: requests))
+}
+
+// With four players free, any two splits differ noticeably, unless it's only in their shirts.
+test "whoever is locked, dealing on and on turns up every split that the rules allow" {
+  set_time_limit(120s)
+  team_count = each(2, 3, 4)
+  var rng = random.new(each(0..4))
+  for _ in 0..25 {
+    (base, judge) = locked_deal(team_count, 4, edit rng)
+    var search = Search(base, granting.granted(base, judge.requests))
+    var found = List<Split>(), misses = 0
+    while misses < 3 {
+      if deal(edit search, found, judge, edit rng) is some(teams) {
+        found.push(teams)
+      } else {
+        misses += 1
+      }
+    }
+
+    expect allowed_splits(base, judge.requests).filter(teams => is_new(teams, found)) == []
+  }
+}
+
+// How unevenly the keepers are shared, and then the judge's opinion.
+fn faults_of(teams: Split, judge: Judge) -> (Int, Int) {
+  keepers =
+    List.filled_by(teams.team_count, team => seating.keeper_count(teams.seats, team)).sorted()
+  (keepers[keepers.size - 1] - keepers[0], judge.cost(teams.seats))
+}
+
+test "whoever is locked, the first offer is the best of the splits that the rules allow" {
+  set_time_limit(120s)
+  (team_count, free) = each((2, 7), (3, 5), (4, 4))
+  var rng = random.new(each(0..4))
+  for _ in 0..25 {
+    (base, judge) = locked_deal(team_count, free, edit rng)
+    best = allowed_splits(base, judge.requests).map(teams => faults_of(teams, judge)).min()
+    expect faults_of(more_offers(base, [], judge, edit rng)[0], judge) == best
+  }
+}
