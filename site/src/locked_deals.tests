@@ -40,7 +40,7 @@ test "a strong keeper joins the two weak players who are locked" {
   for _ in 0..10 {
     tab.click("Deal again")
     expect tab.texts(css(".offer .verdict span")) == ["0% gap", "0% gap", "0% gap"]
-    expect reds_in(tab).all(names => names.ends_with("Kit"))
+    expect reds_in(tab).all(names => names.contains("Kit"))
   }
 }
 

@@ -36,7 +36,7 @@ pub fn more_offers(base: Split, kept: [Split], judge: Judge, edit rng: Rng) -> L
     found.push(deal(edit search, kept + copy found, judge, edit rng) else break)
   }
 
-  found.sorted_by(offer => rank(offer, search.requests(), judge))
+  found.sorted_by(offer => rank(offer, judge))
 }
 
 fn deal(edit search: Search, earlier: [Split], judge: Judge, edit rng: Rng) -> Split? {
@@ -51,29 +51,29 @@ fn deal(edit search: Search, earlier: [Split], judge: Judge, edit rng: Rng) -> S
   for scatter in 0..max_scatters {
     invariant scatter == 0 or not earlier.is_empty() or not found.is_empty()
 
-    var teams =
-      search.near(scattered(search.base, edit rng)) else panic("what's granted can be kept")
+    // Spare keepers needn't be shared out, so once that has had its chance, they may go anywhere.
+    hint = scattered(search.base, scatter < max_scatters / 2, edit rng)
+    var teams = search.near(hint) else panic("what's granted can be kept")
     if not is_new(teams, earlier) { continue }
     improve(edit teams, search.requests(), earlier, judge, edit rng)
     found.push(teams)
     if found.size == tries { break }
   }
 
-  found.min_by(teams => rank(teams, search.requests(), judge))
+  found.min_by(teams => rank(teams, judge))
 }
 
-// Lower is better. A scatter shares out even the spare keepers, but requests can bunch them again,
-// so a try that has avoided that is preferred.
-fn rank(teams: Split, granted: [Request], judge: Judge) -> (Int, Int) {
+// Lower is better. Sharing out even the spare keepers comes before the judge's opinion.
+fn rank(teams: Split, judge: Judge) -> (Int, Int) {
   bunching = strength.spread(judge.strengths(teams.seats), team => team.head_count(:keeper))
-  (if granted.is_empty() { 0 } else { bunching }, judge.cost(teams.seats))
+  (bunching, judge.cost(teams.seats))
 }
 
 pub fn is_new(teams: Split, earlier: [Split]) -> Bool {
   earlier.all(other => difference.is_noticeable(teams, other))
 }
 
-fn scattered(base: Split, edit rng: Rng) -> Split {
+fn scattered(base: Split, shares_spares: Bool, edit rng: Rng) -> Split {
   claim is_redeal(result, base)
 
   var order = List.filled_by(base.seats.size, at => at)
@@ -86,7 +86,12 @@ fn scattered(base: Split, edit rng: Rng) -> Split {
     invariant has_same_locks(draft, base.seats)
 
     if draft[at].is_locked { continue }
-    draft[at].team = neediest_team(placed, base.team_count, draft[at].player.is_keeper(), edit rng)
+    draft[at].team = if draft[at].player.is_keeper() {
+      team_for_keeper(placed, base, shares_spares, edit rng)
+    } else {
+      neediest_team(base.team_count, team => seating.team_size(placed, team), edit rng)
+    }
+
     placed.push(draft[at])
   }
 
@@ -95,21 +100,27 @@ fn scattered(base: Split, edit rng: Rng) -> Split {
   Split.from_draft(draft, base.team_count, _ => 0)
 }
 
-// A keeper goes where there are fewest keepers, and anyone else to the smallest team.
-fn neediest_team(
-  placed: [Seat],
+// No swap changes how many keepers a team has, so any team with room has to have its chance here,
+// however many of its players are locked.
+fn team_for_keeper(placed: [Seat], base: Split, shares_spares: Bool, edit rng: Rng) -> Team {
+  neediest_team(base.team_count, team => {
+    keepers = seating.keeper_count(placed, team)
+    (
+      seating.is_full(team, placed, base.seats.size, base.team_count),
+      if shares_spares { keepers } else { min(keepers, 1) },
+    )
+  }, edit rng)
+}
+
+// Any one of the teams that have least.
+fn neediest_team<K: Ordered + Owned>(
   team_count: seating.TeamCount,
-  is_keeper: Bool,
+  amount: pure fn(Int) -> K,
   edit rng: Rng,
 ) -> Team {
   var teams = List.filled_by(team_count, team => team)
   rng.shuffle(edit teams)
-  teams.sort_by(
-    team => (
-      if is_keeper { seating.keeper_count(placed, team) } else { 0 },
-      seating.team_size(placed, team),
-    )
-  )
+  teams.sort_by(team => amount(team))
   teams[0]
 }
 

@@ -4,7 +4,7 @@ import ./granting { Search }
 import ./judge { Judge }
 import ./locks { can_keep_locks, has_distinct_ids, is_unlocking, keeps_locks }
 import ./player { Player }
-import ./seating { Seat, Team, TeamCount, keeper_count, team_size }
+import ./seating { Seat, Team, is_full, keeper_count, team_size }
 import ./split { Split }
 import ./staying {
   can_all_stay, has_one_latecomer_at_most, has_latecomers_on, has_room_on, is_undisturbed,
@@ -139,14 +139,6 @@ fn shared_out(draft: [Seat], before: Split) -> List<Seat> {
   }
 
   seats
-}
-
-// Whether one more on this team would leave no way to make even teams of `total` players.
-fn is_full(team: Int, placed: [Seat], total: Size, team_count: TeamCount) -> Bool {
-  least = total / team_count
-  sizes = List.filled_by(team_count, other => team_size(placed, other))
-  sizes[team] > least
-    or (sizes[team] == least and sizes.count(size => size > least) >= total % team_count)
 }
 
 // Mends a draft that was made from `before`. The requests may choose who moves, but mending looks

@@ -37,6 +37,14 @@ pub fn are_sizes_even(seats: [Seat], team_count: TeamCount) -> Bool {
   }
 }
 
+// Whether one more on this team would leave no way to make even teams of `total` players.
+pub fn is_full(team: Int, placed: [Seat], total: Size, team_count: TeamCount) -> Bool {
+  least = total / team_count
+  sizes = List.filled_by(team_count, other => team_size(placed, other))
+  sizes[team] > least
+    or (sizes[team] == least and sizes.count(size => size > least) >= total % team_count)
+}
+
 pub fn are_keepers_spread(seats: [Seat], team_count: TeamCount) -> Bool {
   every team in 0..team_count { seats.all(seat => not can_fill_goal(seats, seat, team)) }
 }
