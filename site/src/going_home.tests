@@ -163,3 +163,42 @@ test "locking someone where a leaver sent them isn't a move" {
   tab.click("Lock {names_on(tab, "red")[2]}")
   expect finished(tab) == starting_teams
 }
+
+// Hal leaves a game of five against four, and Ann is the only one on Red who's free to replace him.
+fn open_game_without_hal() -> BrowserTab {
+  tab = open_equals(red: ["Ann", "Bo", "Cy", "Di", "Ivy"], away: ["Jo"])
+  for name in ["Bo", "Cy", "Di", "Ivy"] { tab.click("Lock {name}") }
+  tab.click("Play these teams")
+  toggle(tab, ["Hal"])
+  expect names_on(tab, "blue") == ["Ann", "Ed", "Flo", "Gus"]
+  tab
+}
+
+test "once a leaver is back, the move that he forced counts" {
+  tab = open_game_without_hal()
+  toggle(tab, ["Hal"])
+  expect names_on(tab, "red").has("Hal")
+  tab.reload()
+  if each(false, true) {
+    toggle(tab, ["Ed", "Flo"])
+    expect names_on(tab, "blue").has("Hal")
+  }
+
+  expect finished(tab) == ["Bo, Cy, Di, Hal, Ivy", "Ann, Ed, Flo, Gus"]
+}
+
+test "a latecomer makes a forced move count too, and the leaver stays where he was" {
+  tab = open_game_without_hal()
+  toggle(tab, ["Jo"])
+  expect finished(tab) == ["Bo, Cy, Di, Ivy, Jo", "Ann, Ed, Flo, Gus, Hal"]
+}
+
+test "a forced move doesn't count if nobody joins, or if their tick is undone" {
+  tab = open_game_without_hal()
+  if each(false, true) {
+    toggle(tab, ["Jo"])
+    tab.click("Undo")
+  }
+
+  expect finished(tab) == ["Ann, Bo, Cy, Di, Ivy", "Ed, Flo, Gus, Hal"]
+}
