@@ -48,6 +48,12 @@ pub type Matchday {
       goes_on(self, old self) or (@kickoff is none and is_newest_game(@club, old self))
     }
   }
+  // Just after anyone joins a game, its record has everyone present on the team that they're on.
+  claim every pub method {
+    if @kickoff is not none and has_newcomer(@club, old @club) {
+      every seat in @offers[0].seats { record.is_placed_on(seat.team, seat.player.id, @places()) }
+    }
+  }
   // A split that appears beside the chosen one is newly dealt, and so keeps all the requests it
   // can.
   claim every pub method {
@@ -60,6 +66,12 @@ pub Matchday is Json
 
 fn is_for(teams: Split, club: Club) -> Bool {
   teams.players() == club.roster.present() and teams.team_count == club.team_count
+}
+
+spec fn has_newcomer(after: Club, before: Club) -> Bool {
+  any player in after.roster.present() {
+    every earlier in before.roster.present() { earlier.id != player.id }
+  }
 }
 
 spec fn goes_on(after: Matchday, before: Matchday) -> Bool {

@@ -203,7 +203,7 @@ fn places_in(day: Matchday) -> List<(Int, Team)> {
   (day.teams() else return []).seats.map(seat => (seat.player.id, seat.team))
 }
 
-test "whatever happens in a game, it's filed once, with each player where they last went unforced" {
+test "whatever happens in a game, it's filed once, with forced moves only once someone has joined" {
   set_time_limit(120s)
   var rng = random.new(each(0..60))
   var day = day_with_locks(9, List.filled(each(2, 3, 4), 1), edit rng)
@@ -213,8 +213,9 @@ test "whatever happens in a game, it's filed once, with each player where they l
     before = places_in(day)
     step = random_step(edit rng)
     day.take_step(step, edit rng)
+    has_joined = places_in(day).size > before.size
     if step is not (:tick(_, false) | :remove(_)) {
-      for (id, team) in places_in(day).filter(place => not before.has(place)) {
+      for (id, team) in places_in(day).filter(place => has_joined or not before.has(place)) {
         expected[id] = team
       }
     }
