@@ -27,7 +27,7 @@ pub data NoRoom {}
 
 // There are no offers until the first deal, and after the kickoff there's only the one being
 // played. `earlier_places` has the part of that game's record that its teams no longer show: those
-// who have left, and those whom that forced to move.
+// who have left, and those whom that has forced to move since anyone last joined.
 pub type Matchday {
   pub readonly club: Club = Club(),
   pub readonly offers: List<Split> = [],
@@ -50,9 +50,7 @@ pub type Matchday {
   }
   // Just after anyone joins a game, its record has everyone present on the team that they're on.
   claim every pub method {
-    if @kickoff is not none and has_newcomer(@club, old @club) {
-      every seat in @offers[0].seats { record.is_placed_on(seat.team, seat.player.id, @places()) }
-    }
+    if @kickoff is not none and has_newcomer(@club, old @club) { is_recorded_as_it_stands(self) }
   }
   // A split that appears beside the chosen one is newly dealt, and so keeps all the requests it
   // can.
@@ -71,6 +69,12 @@ fn is_for(teams: Split, club: Club) -> Bool {
 spec fn has_newcomer(after: Club, before: Club) -> Bool {
   any player in after.roster.present() {
     every earlier in before.roster.present() { earlier.id != player.id }
+  }
+}
+
+spec fn is_recorded_as_it_stands(day: Matchday) -> Bool {
+  day.teams() is some(teams) and every seat in teams.seats {
+    record.counts_for(seat.team, seat.player.id, day.earlier_places, teams)
   }
 }
 
@@ -352,6 +356,10 @@ fn Matchday.around(self, take teams: Split, take club: Club, edit rng: Rng) -> M
     and result.kickoff == @kickoff
   claim every offer in result.offers { dealing.is_redeal(offer, old teams) }
   claim @kickoff is none or goes_on(result, self)
+  claim if @kickoff is not none and has_newcomer(old club, @club) {
+    is_recorded_as_it_stands(result)
+  }
+
   claim every at, offer in result.offers {
     at == result.chosen
       or @offers.has(offer)

@@ -46,11 +46,13 @@ pub fn left_behind(
   }
 
   has_someone_left = before.seats.any(seat => after.find(seat.player.id) is none)
+  has_someone_joined = after.seats.any(seat => before.find(seat.player.id) is none)
   whole(earlier_places, before)
     .filter(place => {
       now = after.team_of(place.id) else return true
-      was = before.team_of(place.id) else return false
-      now != place.team and (now == was or has_someone_left)
+      not has_someone_joined
+        and now != place.team
+        and (now == before.team_of(place.id) or has_someone_left)
     })
     .map(place => Place { ..place, name: roster.get(place.id)?.name else place.name })
 }
@@ -80,12 +82,13 @@ pub spec fn is_up_to_date(
   }
 }
 
-// Whether the player has joined a team, or has moved to one without anyone's leaving.
+// Whether the player is here as someone joins, or has moved without anyone's leaving.
 spec fn has_new_side(id: Int, before: Split, after: Split) -> Bool {
   has_nobody_left = every seat in before.seats { is_here(seat.player.id, after) }
+  has_someone_joined = any seat in after.seats { not is_here(seat.player.id, before) }
   any seat in after.seats {
     seat.player.id == id
-      and (not is_here(id, before) or (has_nobody_left and not is_on(seat.team, id, before)))
+      and (has_someone_joined or (has_nobody_left and not is_on(seat.team, id, before)))
   }
 }
 
