@@ -147,3 +147,13 @@ pub fn tap_unheard(tab: BrowserTab, steps: [Str]) {
   tab.store(:local, "matchday", before)
   tab.store(:local, "matchday", after, is_heard: false)
 }
+
+// Has another tab change the club. This one hasn't heard of that yet, and still has its Undo.
+pub fn change_unheard(tab: BrowserTab, make_change: fn(BrowserTab)) {
+  other = open_blank_tab(browser: "elsewhere")
+  other.store(:local, "matchday", tab.stored(:local, "matchday"))
+  other.visit("/")
+  make_change(other)
+  tab.store(:local, "matchday", other.stored(:local, "matchday"), is_heard: false)
+  other.close()
+}
