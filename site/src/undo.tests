@@ -1,6 +1,8 @@
 // What Undo and Redo have to leave alone.
+import random
 import test_tabs { BrowserTab, css }
-import ./visits { change_unheard, names_on, open_equals }
+import ./rules/matchday { Matchday }
+import ./visits { change_unheard, names_on, open_equals, saved_day }
 
 with test_tabs
 
@@ -30,4 +32,48 @@ test "in a tab that's behind, neither Undo nor Redo erases the change that it mi
   expect is_away(tab, "Hal")
   tab.reload()
   expect is_away(tab, "Hal")
+}
+
+// Makes one of the changes that Match day has on offer.
+fn change_something(tab: BrowserTab, choice: Size) {
+  buttons: [Str] = ["Deal again", "3 teams", "Play these teams", "Back to splits", "Finish game"]
+  if buttons.get(choice) is some(button) and tab.is_visible(button) {
+    tab.click(button)
+  } else {
+    toggle(tab, if choice % 2 == 0 { "Hal" } else { "Ivy" })
+  }
+}
+
+type Turn = change | undo | redo
+
+test "Undo and Redo go through just this tab's steps since the last change that it missed" {
+  set_time_limit(120s)
+  tab = open_equals()
+  var rng = random.new(each(0..16)), versions: List<Matchday> = [saved_day(tab)], at = 0
+  for _ in 0..14 {
+    if rng.below(4) == 0 {
+      change_unheard(tab, other => change_something(other, rng.below(7)))
+    }
+
+    if saved_day(tab) != versions[at] { (versions, at) = ([saved_day(tab)], 0) }
+    match Turn.all[rng.below(Turn.all.size)] {
+      :change => {
+        change_something(tab, rng.below(7))
+        if saved_day(tab) != versions[at] {
+          versions = versions[..at + 1] + [saved_day(tab)]
+          at += 1
+        }
+      }
+      :undo => {
+        tab.press("ctrl+z")
+        at = max(at - 1, 0)
+      }
+      :redo => {
+        tab.press("ctrl+shift+z")
+        at = min(at + 1, versions.size - 1)
+      }
+    }
+
+    expect saved_day(tab) == versions[at]
+  }
 }
