@@ -37,10 +37,14 @@ pub live can_redo = @steps.can_redo()
 // Who has joined, left or moved, since the organizer last said that she'd seen it.
 pub var news = List<Transfer>()
 
-fn save<R: Owned, E>(make_change: pure fn(edit Matchday, edit Rng) -> R fails E) -> R fails E {
-  // A phone that has just woken may get a tap before its timers have run.
+// A phone that has just woken may get a tap before it has heard from other tabs, or run its timers.
+fn catch_up() {
+  @saved.read_again()
   finish_if_overdue()
+}
 
+fn save<R: Owned, E>(make_change: pure fn(edit Matchday, edit Rng) -> R fails E) -> R fails E {
+  catch_up()
   before = copy @day
   seed = Random.below(1 << 48)
   answer = @saved.change(it => {
@@ -60,6 +64,7 @@ fn change(make_change: pure fn(edit Matchday, edit Rng)) {
 
 // Makes a change that the teams outlast, and adds to the news whatever it does to them.
 fn adjust<R: Owned, E>(make_change: pure fn(edit Matchday, edit Rng) -> R fails E) -> R fails E {
+  catch_up()
   before = copy @day
   answer = save(make_change)
   report_since(before)
@@ -94,11 +99,13 @@ fn change_club<E>(make_change: pure fn(edit Club) fails E) fails E {
 }
 
 pub fn step_back() {
+  catch_up()
   var other = copy @day
   if @steps.undo(edit other) { return_to(other) }
 }
 
 pub fn step_forward() {
+  catch_up()
   var other = copy @day
   if @steps.redo(edit other) { return_to(other) }
 }
@@ -106,7 +113,10 @@ pub fn step_forward() {
 // During a game, people may already have changed shirts, and have to be told to change back.
 fn return_to(other: Matchday) {
   before = copy @day
-  @saved.set(brought_up_to_date(other))
+  wanted = brought_up_to_date(other)
+
+  // After a failed save the slot can't catch up, and `set` would then erase what it had missed.
+  @saved.change(it => it = copy wanted)
   if before.is_playing() and @day.is_playing() { report_since(before) } else { clear_news() }
 }
 
@@ -197,8 +207,6 @@ pub fn unlock(ids: [Int]) { adjust((edit it, edit rng) => it.unlock(ids, edit rn
 pub fn swap(swaps: [Swap]) { adjust((edit it, edit rng) => it.swap(swaps, edit rng)) }
 
 pub fn swap_by_hand(one: Int, other: Int) {
-  // A tab that's behind has to show what a refusal speaks of, and Undo has to take just the swap.
-  @saved.read_again()
   adjust((edit it, edit rng) => it.swap_by_hand(one, other, edit rng))
 }
 

@@ -34,6 +34,18 @@ test "in a tab that's behind, neither Undo nor Redo erases the change that it mi
   expect is_away(tab, "Hal")
 }
 
+test "a tab whose last save failed doesn't erase a change that it missed either" {
+  tab = open_equals()
+  tab.set_storage_full(true)
+  toggle(tab, "Ivy")
+  tab.set_storage_full(false)
+  change_unheard(tab, other => toggle(other, "Hal"))
+  if each(false, true) { toggle(tab, "Gus") }
+  tab.click("Undo")
+  tab.reload()
+  expect is_away(tab, "Hal") and not is_away(tab, "Gus")
+}
+
 // Makes one of the changes that Match day has on offer.
 fn change_something(tab: BrowserTab, choice: Size) {
   buttons: [Str] = ["Deal again", "3 teams", "Play these teams", "Back to splits", "Finish game"]
