@@ -4,7 +4,7 @@ import test_tabs { BrowserTab, css, open_tab, role }
 import ./rules/club { Club }
 import ./rules/matchday { Matchday }
 import ./rules/player { Player }
-import ./visits { choose_file, open_equals, saved_day }
+import ./visits { change_unheard, choose_file, club_with, open_equals, open_halves, saved_day }
 
 with test_tabs
 
@@ -25,4 +25,79 @@ test "a form that's open while another tab restores a different club changes nob
   if tab.is_visible(button) { tab.click(button) }
   expect saved_day(tab).club.roster == club.roster
   expect tab.texts(css(".player")) == ["Yan", "Zoe"]
+}
+
+// Each way to act on a player: the taps that lead up to it, and the one that makes the change.
+// The first four leave a form open.
+const errands: List<(List<Text>, Text)> = [
+  (["Roster", "Edit Ann", "Keeper"], "Save"),
+  (["Roster", "Edit Ann"], "Remove"),
+  (["Roster", "Add request"], "Save"),
+  (["Move Ann", "Swap with…"], "Swap with Flo"),
+  (["Roster"], "Remove the request for Cy and Di"),
+  (["Move Ann"], "Move to Blue and lock"),
+  (["Move Ann"], "Not playing"),
+  ([], "Hal"),
+]
+
+type Replacement = heard | unheard | undone_here
+
+// The other club has the same ids, teams and request, so every errand would work on it.
+test "however the club is replaced, nothing that was begun before it changes anyone" {
+  set_time_limit(120s)
+  (at, replacement) = (each(0..errands.size), each(Replacement.heard, :unheard, :undone_here))
+  if at >= 4 and replacement != :unheard { return }
+  (steps, last) = errands[at]
+  tab = open_halves(club_with(["Cy + Di"]))
+  own = saved_day(tab)
+  other = json.decode<Matchday>(json.encode(own).replace("Ann", "Zoe"))
+  if replacement == :undone_here {
+    restore(tab, other)
+    tab.reload()
+    restore(tab, own)
+    tab.click("Match day")
+  }
+
+  for step in steps {
+    tab.click(role(if step == "Roster" { :link } else { :button }, step))
+  }
+
+  if steps.has("Add request") {
+    tab.type("First player", "Ann")
+    tab.type("Second player", "Bo")
+  }
+
+  expect tab.is_visible(last)
+  match replacement {
+    :heard => restore(open_tab("/"), other)
+    :unheard => change_unheard(tab, elsewhere => restore(elsewhere, other))
+    :undone_here => tab.press_in("Cancel", "ctrl+z")
+  }
+
+  replaced = saved_day(tab)
+  expect replaced.club.roster == other.club.roster
+  if tab.is_visible(last) { tab.click(last) }
+  expect saved_day(tab) == replaced
+}
+
+fn add_player(tab: BrowserTab, name: Str) {
+  for step in ["Roster", "Add player"] { tab.click(step) }
+  tab.type("Name", name)
+  tab.click("Save")
+}
+
+test "a form for a player whom Undo took away doesn't change the next one who's added" {
+  tab = open_equals()
+  add_player(tab, "Jo")
+  with_jo = tab.stored(:local, "matchday")
+  tab.click("Undo")
+  add_player(tab, "Kim")
+  with_kim = tab.stored(:local, "matchday")
+
+  // Now it's a tab that heard of Jo, and of nothing since.
+  tab.store(:local, "matchday", with_jo)
+  for step in ["Edit Jo", role(:button, "Keeper")] { tab.click(step) }
+  tab.store(:local, "matchday", with_kim, is_heard: false)
+  tab.click(each("Save", "Remove"))
+  expect tab.stored(:local, "matchday") == with_kim
 }
