@@ -14,15 +14,14 @@ fn restore(tab: BrowserTab, day: Matchday) {
   tab.click("Replace")
 }
 
-test "a form that's open while another tab restores a different club changes nobody" {
+test "a form closes when another tab restores a different club, and changes nobody" {
   var club = Club()
   for name in ["Zoe", "Yan"] { club.roster.add(Player { id: 0, name }) }
   tab = open_equals()
   for step in ["Roster", "Edit Ann", role(:button, "Keeper")] { tab.click(step) }
-  button = each("Save", "Remove")
-  expect tab.is_visible(button)
+  expect tab.count(css("dialog")) == 1
   restore(open_tab("/"), Matchday(club))
-  if tab.is_visible(button) { tab.click(button) }
+  expect tab.count(css("dialog")) == 0
   expect saved_day(tab).club.roster == club.roster
   expect tab.texts(css(".player")) == ["Yan", "Zoe"]
 }
@@ -30,7 +29,7 @@ test "a form that's open while another tab restores a different club changes nob
 // Each way to act on a player: the taps that lead up to it, and the one that makes the change.
 // The first four leave a form open.
 const errands: List<(List<Text>, Text)> = [
-  (["Roster", "Edit Ann", "Keeper"], "Save"),
+  (["Roster", "Edit Ann", role(:button, "Keeper")], "Save"),
   (["Roster", "Edit Ann"], "Remove"),
   (["Roster", "Add request"], "Save"),
   (["Move Ann", "Swap with…"], "Swap with Flo"),
@@ -40,28 +39,23 @@ const errands: List<(List<Text>, Text)> = [
   ([], "Hal"),
 ]
 
-type Replacement = heard | unheard | undone_here
+type Replacement = heard | unheard | undone
 
 // The other club has the same ids, teams and request, so every errand would work on it.
 test "however the club is replaced, nothing that was begun before it changes anyone" {
   set_time_limit(120s)
-  (at, replacement) = (each(0..errands.size), each(Replacement.heard, :unheard, :undone_here))
+  (at, replacement) = (each(0..errands.size), each(Replacement.heard, :unheard, :undone))
   if at >= 4 and replacement != :unheard { return }
   (steps, last) = errands[at]
   tab = open_halves(club_with(["Cy + Di"]))
   own = saved_day(tab)
   other = json.decode<Matchday>(json.encode(own).replace("Ann", "Zoe"))
-  if replacement == :undone_here {
-    restore(tab, other)
-    tab.reload()
-    restore(tab, own)
-    tab.click("Match day")
+  second = open_tab("/")
+  if replacement == :undone {
+    for day in [other, own] { restore(second, day) }
   }
 
-  for step in steps {
-    tab.click(role(if step == "Roster" { :link } else { :button }, step))
-  }
-
+  for step in steps { tab.click(step) }
   if steps.has("Add request") {
     tab.type("First player", "Ann")
     tab.type("Second player", "Bo")
@@ -69,15 +63,18 @@ test "however the club is replaced, nothing that was begun before it changes any
 
   expect tab.is_visible(last)
   match replacement {
-    :heard => restore(open_tab("/"), other)
+    :heard => restore(second, other)
     :unheard => change_unheard(tab, elsewhere => restore(elsewhere, other))
-    :undone_here => tab.press_in("Cancel", "ctrl+z")
+    :undone => second.click("Undo")
   }
 
   replaced = saved_day(tab)
   expect replaced.club.roster == other.club.roster
-  if tab.is_visible(last) { tab.click(last) }
+  if replacement == :unheard { tab.click(last) }
+  expect tab.count(css("dialog")) == 0
   expect saved_day(tab) == replaced
+  expect tab.is_visible("Nothing was changed, since another tab has replaced the club.")
+    == (replacement == :unheard)
 }
 
 fn add_player(tab: BrowserTab, name: Str) {

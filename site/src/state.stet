@@ -62,9 +62,17 @@ fn change(make_change: pure fn(edit Matchday, edit Rng)) {
   clear_news()
 }
 
-// Makes a change that the teams outlast, and adds to the news whatever it does to them.
-fn adjust<R: Owned, E>(make_change: pure fn(edit Matchday, edit Rng) -> R fails E) -> R fails E {
+// Makes a change that the teams outlast, and adds to the news whatever it does to them. It's
+// dropped if it was meant for a club that has since been replaced.
+fn adjust<R: Owned, E>(make_change: pure fn(edit Matchday, edit Rng) -> R fails E) -> ignorable R?
+    fails E {
+  meant_for = @club.stamp
   catch_up()
+  if @club.stamp != meant_for {
+    toasts.show("Nothing was changed, since another tab has replaced the club.", kind: :warning)
+    return none
+  }
+
   before = copy @day
   answer = save(make_change)
   report_since(before)
@@ -92,7 +100,7 @@ fn change_club<E>(make_change: pure fn(edit Club) fails E) fails E {
     was_playing and not it.is_playing()
   })
 
-  if has_finished {
+  if has_finished == true {
     toasts.show("Too few players are left, so the game is finished.")
     announce_finish()
   }
@@ -113,7 +121,8 @@ pub fn step_forward() {
 // During a game, people may already have changed shirts, and have to be told to change back.
 fn return_to(other: Matchday) {
   before = copy @day
-  wanted = brought_up_to_date(other)
+  var wanted = brought_up_to_date(other)
+  wanted.skip_ids_of(before.club)
 
   // After a failed save the slot can't catch up, and `set` would then erase what it had missed.
   @saved.change(it => it = copy wanted)
@@ -140,7 +149,8 @@ pub fn today() -> time.Date { locale.local_date(Clock.now()) else time.date(Cloc
 pub fn has_nothing_to_lose() -> Bool { @club.roster.players.is_empty() and @club.games.is_empty() }
 
 pub fn replace_all(with_day: Matchday) {
-  replacement = brought_up_to_date(with_day)
+  var replacement = brought_up_to_date(with_day)
+  replacement.restamp(Random.below(1 << 48))
   change((edit it, _) => it = copy replacement)
 }
 

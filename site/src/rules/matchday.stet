@@ -536,6 +536,14 @@ fn filed(places: [Place], day: time.Date, take club: Club) -> Matchday {
   Matchday { club }
 }
 
+pub fn Matchday.restamp(edit self, stamp: Int) { @club.stamp = stamp }
+
+// Going back to this day mustn't free the id of a player who was added later, since a form in
+// another tab may still have it.
+pub fn Matchday.skip_ids_of(edit self, later: Club) {
+  if @club.stamp == later.stamp { @club.roster.skip_ids_of(later.roster) }
+}
+
 pub fn Matchday.is_overdue(self, now: Moment) -> Bool {
   @kickoff is some(kickoff) and now - kickoff.at >= longest_game
 }

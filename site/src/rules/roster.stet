@@ -85,6 +85,14 @@ pub fn Roster.remove(edit self, id: Int) {
   _ = @players.remove(@find(id) else return)
 }
 
+// Makes sure that no new player gets an id that the other roster has used.
+pub fn Roster.skip_ids_of(edit self, other: Roster) {
+  claim @players == old @players and @requests == old @requests
+  claim every player in other.players { player.id < @next_id }
+
+  @next_id = max(@next_id, other.next_id)
+}
+
 pub fn Roster.set_present(edit self, ids: [Int], is_present: Bool) {
   claim @players.size == (old @players).size and @requests == old @requests
   claim every at, before in old @players {

@@ -1,5 +1,5 @@
 import test_tabs { css, open_tab, wait }
-import ../visits { choose_file, open_club, open_teams, small_club }
+import ../visits { choose_file, open_club, open_teams, saved_day, small_club }
 
 with test_tabs
 
@@ -14,7 +14,11 @@ test "a backup carries the club to another browser, once that's confirmed" {
   choose_file(phone, text)
   phone.click("Replace")
   expect phone.count(css(".player")) == 7
-  expect phone.stored(:local, "matchday") == tab.stored(:local, "matchday")
+
+  // A restored club differs only in its stamp.
+  var restored = saved_day(phone)
+  restored.restamp(saved_day(tab).club.stamp)
+  expect json.encode(restored) == tab.stored(:local, "matchday")
 }
 
 test "any other file is refused" {

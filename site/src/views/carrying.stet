@@ -38,6 +38,13 @@ fn drop() {
 
 fn let_go() { (@carried, @target) = (none, none) }
 
+task let_go_if_club_is_replaced {
+  restart on state.club.stamp
+
+  @drag.stop()
+  let_go()
+}
+
 pub view CarriedShirt(seat: Seat) {
   task cancel_on_escape {
     await Window.wait_for_key("Escape")

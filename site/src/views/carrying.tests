@@ -1,5 +1,6 @@
+import json
 import test_tabs { BrowserTab, css, wait }
-import ../visits { names_on, open_teams }
+import ../visits { names_on, open_teams, saved_day }
 
 with test_tabs
 
@@ -22,6 +23,19 @@ test "a drag does nothing if it's canceled, or ends on its own pitch or off the 
   if is_canceled { tab.press("escape") }
   tab.pointer_up()
   expect names_on(tab, "blue") == ["Bo"] and tab.count(css(".locked, .in-hand, .target")) == 0
+}
+
+test "a drag ends if the club is replaced" {
+  tab = open_teams(red: ["Di", "Ann"], blue: ["Bo"])
+  tab.hover("Lock Di")
+  tab.pointer_down()
+  for x in [30.0, 40.0] { tab.point_at(css(".pitch.shirt-blue"), x, 90.0) }
+  expect tab.count(css(".in-hand")) == 1
+  var other = saved_day(tab)
+  other.restamp(1)
+  tab.store(:local, "matchday", json.encode(other))
+  tab.pointer_up()
+  expect saved_day(tab) == other and tab.count(css(".in-hand, .target")) == 0
 }
 
 // Puts a finger on Di's shirt, on a phone's screen that has room to scroll.

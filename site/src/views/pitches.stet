@@ -11,7 +11,8 @@ import ./carrying { CarriedShirt }
 import ./token { Token }
 
 pub view Pitches(teams: Split) {
-  <div class="pitches of-{teams.team_count}">
+  // The key closes any menu or list that's about a player of a club that has been replaced.
+  <div class="pitches of-{teams.team_count}" key={state.club.stamp}>
     for team in 0..teams.team_count { <Pitch team={team} members={teams.members(team)}/> }
   </div>
   if carrying.carried is some(seat) { <CarriedShirt seat={seat}/> }

@@ -8,6 +8,7 @@ import ./paste_form { PasteDialog }
 import ./player_form { NewPlayerDialog, PlayerDialog }
 import ./request_list { RequestList }
 
+// The keys close any form that's about the players of a club that has been replaced.
 pub view RosterScreen() {
   var is_adding = false
   var is_pasting = false
@@ -36,10 +37,10 @@ pub view RosterScreen() {
           "There's nobody here yet. Add your players one by one, or paste a list of names."
         </p>
       } else {
-        <PlayerTable/>
+        <PlayerTable key={state.club.stamp}/>
       }
     </div>
-    if not state.club.roster.players.is_empty() { <RequestList/> }
+    if not state.club.roster.players.is_empty() { <RequestList key={state.club.stamp}/> }
     <Backups/>
     if @is_pasting { <PasteDialog on.close={@is_pasting = false}/> }
     if @is_adding {
