@@ -1,6 +1,6 @@
 // What Undo and Redo have to leave alone.
 import random
-import test_tabs { BrowserTab, css }
+import test_tabs { BrowserTab, css, wait }
 import ./rules/matchday { Matchday }
 import ./visits { change_unheard, names_on, open_equals, saved_day }
 
@@ -88,4 +88,32 @@ test "Undo and Redo go through just this tab's steps since the last change that 
 
     expect saved_day(tab) == versions[at]
   }
+}
+
+fn history_in(tab: BrowserTab) -> List<Text> {
+  tab.click("History")
+  tab.texts(css(".past-side span"))
+}
+
+test "Undo takes back a later step, but not last week's game" {
+  tab = open_equals()
+  tab.click("Play these teams")
+  if each(false, true) { tab.click("Finish game") }
+  wait(13h)
+  toggle(tab, "Ivy")
+  expect not is_away(tab, "Ivy")
+  tab.click("Undo")
+  expect is_away(tab, "Ivy")
+  for _ in 0..4 {
+    tab.press("ctrl+z")
+    expect history_in(tab) == ["Ann, Bo, Cy, Di", "Ed, Flo, Gus, Hal"]
+  }
+}
+
+test "Undo takes back the finish of today's game" {
+  tab = open_equals()
+  for step in ["Play these teams", "Finish game"] { tab.click(step) }
+  wait(each(0s, 11h + 59m))
+  tab.click("Undo")
+  expect tab.is_visible("Game on") and history_in(tab) == []
 }
