@@ -4,15 +4,9 @@ import test_tabs { BrowserTab, css, open_tab, role }
 import ./rules/club { Club }
 import ./rules/matchday { Matchday }
 import ./rules/player { Player }
-import ./visits { change_unheard, choose_file, club_with, open_equals, open_halves, saved_day }
+import ./visits { change_unheard, club_with, open_equals, open_halves, restore, saved_day }
 
 with test_tabs
-
-fn restore(tab: BrowserTab, day: Matchday) {
-  tab.click("Roster")
-  choose_file(tab, "\{\"fair_team_picker\": {json.encode(day)}}")
-  tab.click("Replace")
-}
 
 test "a form closes when another tab restores a different club, and changes nobody" {
   var club = Club()

@@ -1,5 +1,5 @@
-import test_tabs { BrowserTab, css, open_blank_tab, open_tab, wait }
-import ./visits { choose_file, names_on, open_club, open_teams, saved_day, small_club }
+import test_tabs { css, open_blank_tab, open_tab, wait }
+import ./visits { choose_file, names_on, open_club, open_teams, small_club }
 
 with test_tabs
 
@@ -128,42 +128,4 @@ test "a tick can't rewrite a game that's over, even before the timer has filed i
   expect tab.texts(css(".turnout")) == ["1 of 7 · 0 keepers"]
   tab.click("History")
   expect tab.texts(css(".past-side span")) == ["Ann, Di", "Bo"]
-}
-
-type Errand = play | finish | tick | undo | redo | sleep_on_it
-
-// The roster's ticks, the teams and the history, as they'd be once any game had been filed.
-fn outcome_in(tab: BrowserTab) -> Matchday {
-  var stored = saved_day(tab)
-  stored.finish()
-  stored
-}
-
-test "however much time passes, Undo leads back to the start, and Redo to the end" {
-  set_time_limit(120s)
-  tab = open_teams(red: ["Di", "Ann"], blue: ["Bo"])
-  start = outcome_in(tab)
-  tab.click("Play these teams")
-  var end = outcome_in(tab), rng = random.new(each(0..20))
-  for _ in 0..8 {
-    errand = Errand.all[rng.below(Errand.all.size)]
-    match errand {
-      :play if tab.is_visible("Play these teams") => tab.click("Play these teams")
-      :finish if tab.is_visible("Finish game") => tab.click("Finish game")
-      :tick => tab.click(css("input[aria-label=Cy]"))
-      else => {
-        if errand == :undo { tab.press("ctrl+z") }
-        if errand == :redo { tab.press("ctrl+shift+z") }
-        wait(if errand == :sleep_on_it { 13h } else { 2m })
-        continue
-      }
-    }
-
-    end = outcome_in(tab)
-  }
-
-  while not tab.is_disabled("Undo") { tab.click("Undo") }
-  expect outcome_in(tab) == start
-  while not tab.is_disabled("Redo") { tab.click("Redo") }
-  expect outcome_in(tab) == end
 }

@@ -1,8 +1,8 @@
 // What Undo and Redo have to leave alone.
 import random
-import test_tabs { BrowserTab, css, wait }
+import test_tabs { BrowserTab, css, role, wait }
 import ./rules/matchday { Matchday }
-import ./visits { change_unheard, names_on, open_equals, saved_day }
+import ./visits { change_unheard, names_on, open_equals, restore, saved_day }
 
 with test_tabs
 
@@ -116,4 +116,112 @@ test "Undo takes back the finish of today's game" {
   wait(each(0s, 11h + 59m))
   tab.click("Undo")
   expect tab.is_visible("Game on") and history_in(tab) == []
+}
+
+// `began` has the kickoff of each game in the day's history, which the page itself doesn't keep.
+data Version { day: Matchday, began: List<Moment> = [], is_restored: Bool = false }
+
+// A plain model of Undo, in which the page is showing `versions[at]`.
+data Timeline { versions: List<Version>, at: Int = 0 }
+
+fn is_old(kickoff: Moment) -> Bool { Clock.now() - kickoff >= 12h }
+
+fn Timeline.add(edit self, day: Matchday) {
+  last = copy @versions[@at]
+  if day == last.day { return }
+
+  // The only game that's ever forgotten here is the newest.
+  var began = copy last.began
+  if day.club.games.size < began.size { _ = began.remove(0) }
+  if day.club.games.size > began.size and last.day.kickoff is some(kickoff) {
+    began.insert(0, kickoff.at)
+  }
+
+  @push(Version { day, began })
+}
+
+// The backup has no history.
+fn Timeline.add_restored(edit self, take backup: Matchday, stamp: Int) {
+  backup.restamp(stamp)
+  @push(Version { day: backup, is_restored: true })
+  @file_old_game()
+}
+
+fn Timeline.push(edit self, take version: Version) {
+  @versions.truncate(@at + 1)
+  @versions.push(version)
+  @at += 1
+}
+
+// Returns whether there was an old game to file.
+fn Timeline.file_old_game(edit self) -> ignorable Bool {
+  edit version = @versions[@at]
+  kickoff = version.day.kickoff?.at else return false
+  if not is_old(kickoff) { return false }
+  version.day.finish()
+  version.began.insert(0, kickoff)
+  true
+}
+
+fn Timeline.undo(edit self) {
+  if @at == 0 { return }
+  (now, earlier) = (@versions[@at], @versions[@at - 1])
+  if now.is_restored or now.began.filter(is_old).all(kickoff => earlier.began.has(kickoff)) {
+    @at -= 1
+    @file_old_game()
+  }
+}
+
+fn Timeline.redo(edit self) {
+  @at = min(@at + 1, @versions.size - 1)
+  @file_old_game()
+}
+
+type Errand = go_on | call_off | tick | forget | restore | undo | redo | sleep
+
+// Takes the next step of an evening.
+fn go_on(tab: BrowserTab) {
+  for button in ["Finish game", "Play these teams", "Deal teams", "Tick all"] {
+    if tab.is_visible(role(:button, button)) and not tab.is_disabled(button) {
+      tab.click(button)
+      return
+    }
+  }
+}
+
+test "however much time passes, Undo and Redo take every step but one that would lose an old game" {
+  set_time_limit(120s)
+  tab = open_equals(red: ["Ann", "Bo"], blue: ["Cy"])
+  var model = Timeline { versions: [Version { day: saved_day(tab) }] }
+  tab.click("Play these teams")
+  backup = saved_day(tab)
+  model.add(backup)
+
+  var rng = random.new(each(0..30))
+  likely: List<Errand> = [:go_on, :go_on, :go_on, :undo, :undo, :redo, :sleep, :sleep] + Errand.all
+  drawn = List.filled_by(12, _ => likely[rng.below(likely.size)])
+  for errand in drawn + List.filled(8, Errand.undo) + List.filled(8, Errand.redo) {
+    match errand {
+      :go_on => go_on(tab)
+      :call_off => if tab.is_visible("Back to splits") { tab.click("Back to splits") }
+      :tick => toggle(tab, "Ivy")
+      :forget => if not history_in(tab).is_empty() { tab.click(css(".game:first-of-type button")) }
+      :restore => restore(tab, backup)
+      :undo => tab.press("ctrl+z")
+      :redo => tab.press("ctrl+shift+z")
+      :sleep => wait(7h)
+    }
+
+    if errand is :forget | :restore { tab.click("Match day") }
+    match errand {
+      :undo => model.undo()
+      :redo => model.redo()
+      :sleep => if model.file_old_game() { model.versions.truncate(model.at + 1) }
+      :restore => model.add_restored(backup, saved_day(tab).club.stamp)
+      else => model.add(saved_day(tab))
+    }
+
+    wait(2m)
+    expect saved_day(tab) == model.versions[model.at].day
+  }
 }

@@ -135,6 +135,12 @@ pub fn choose_file(tab: BrowserTab, text: Str) {
   tab.type(css("input[type=file]"), "club.json")
 }
 
+pub fn restore(tab: BrowserTab, day: Matchday) {
+  tab.click("Roster")
+  choose_file(tab, "\{\"fair_team_picker\": {json.encode(day)}}")
+  tab.click("Replace")
+}
+
 pub fn saved_day(tab: BrowserTab) -> Matchday {
   json.decode<Matchday>(tab.stored(:local, "matchday") else panic("a club is saved"))
 }
