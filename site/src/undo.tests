@@ -2,7 +2,7 @@
 import random
 import test_tabs { BrowserTab, css, role, wait }
 import ./rules/matchday { Matchday }
-import ./visits { change_unheard, names_on, open_equals, restore, saved_day }
+import ./visits { change_unheard, names_on, open_equals, open_sample, restore, saved_day }
 
 with test_tabs
 
@@ -108,6 +108,32 @@ test "Undo takes back a later step, but not last week's game" {
     tab.press("ctrl+z")
     expect history_in(tab) == ["Ann, Bo, Cy, Di", "Ed, Flo, Gus, Hal"]
   }
+}
+
+test "where Undo stops, the page says why, and Redo still works" {
+  tab = open_equals()
+  for step in ["Play these teams", "Finish game"] { tab.click(step) }
+  toggle(tab, "Ivy")
+  wait(12h)
+  for _ in 0..2 { tab.click("Undo") }
+  expect tab.screen().contains("Undo stops here") and tab.is_disabled("Undo")
+  tab.click("Redo")
+  expect not is_away(tab, "Ivy") and not tab.is_disabled("Undo")
+}
+
+test "Redo can't call off a game that has finished by itself" {
+  tab = open_equals()
+  for step in ["Play these teams", "Back to splits", "Undo"] { tab.click(step) }
+  wait(13h)
+  tab.press("ctrl+shift+z")
+  expect history_in(tab) == ["Ann, Bo, Cy, Di", "Ed, Flo, Gus, Hal"]
+}
+
+test "the sample club can be undone, old games and all" {
+  tab = open_sample()
+  wait(13h)
+  tab.click("Undo")
+  expect history_in(tab) == []
 }
 
 test "Undo takes back the finish of today's game" {
