@@ -50,6 +50,7 @@ fn deal(edit search: Search, earlier: [Split], judge: Judge, edit rng: Rng) -> S
   var found = List<Split>()
   for scatter in 0..max_scatters {
     invariant scatter == 0 or not earlier.is_empty() or not found.is_empty()
+    invariant every teams in found { is_redeal(teams, search.base) }
 
     // Spare keepers needn't be shared out, so once that has had its chance, they may go anywhere.
     hint = scattered(search.base, scatter < max_scatters / 2, edit rng)
