@@ -20,6 +20,25 @@ test "a form closes when another tab restores a different club, and changes nobo
   expect tab.texts(css(".player")) == ["Yan", "Zoe"]
 }
 
+test "a form for a new player outlasts a restore, and adds them only if this tab has heard of it" {
+  is_heard = each(true, false)
+  var club = Club()
+  for name in ["Zoe", "Yan"] { club.roster.add(Player { id: 0, name }) }
+  tab = open_halves(club_with([]))
+  for step in ["Roster", "Add player"] { tab.click(step) }
+  tab.type("Name", "Kim")
+  if is_heard {
+    restore(open_tab("/"), Matchday(club))
+  } else {
+    change_unheard(tab, other => restore(other, Matchday(club)))
+  }
+
+  tab.click("Save")
+  expect tab.texts(css(".player")).join(" ") == if is_heard { "Kim Yan Zoe" } else { "Yan Zoe" }
+  expect tab.is_visible("Nothing was changed, since another tab has replaced the club.")
+    == not is_heard
+}
+
 // Each way to act on a player: the taps that lead up to it, and the one that makes the change.
 // The first four leave a form open.
 const errands: List<(List<Text>, Text)> = [

@@ -214,6 +214,18 @@ test "a swap that mends a request is offered though it widens the gap, in a game
   expect broken_in(tab) == [] and tab.texts(css(".verdict"))[0] == "Slight edge 8% gap"
 }
 
+test "a swap that mends two requests names both" {
+  tab = open_halves(club_with(["Ann / Bo", "Ann + Ed"]))
+  for name in ["Bo", "Ed", "Gus", "Hal"] { tab.click("Lock {name}") }
+  expect remedy_in(tab) == [
+    "Ann",
+    "Flo",
+    "Mends “Keep apart: Ann and Bo” and “Keep together: Ann and Ed”, and leaves a gap of 0%",
+  ]
+  tab.click("Make this swap")
+  expect names_on(tab, "red") == ["Bo", "Cy", "Di", "Flo"] and broken_in(tab) == []
+}
+
 test "a swap that both mends a request and cuts the gap is offered once" {
   tab = start_game(club_with(["Ann / Bo"], ratings: [("Ann", 9), ("Bo", 9)]))
   expect tab.texts(css(".gain")) == ["Mends “Keep apart: Ann and Bo”, and leaves a gap of 0%"]

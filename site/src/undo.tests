@@ -2,7 +2,9 @@
 import random
 import test_tabs { BrowserTab, css, role, wait }
 import ./rules/matchday { Matchday }
-import ./visits { change_unheard, names_on, open_equals, open_sample, restore, saved_day }
+import ./visits {
+  change_unheard, club_with, names_on, open_equals, open_halves, open_sample, restore, saved_day,
+}
 
 with test_tabs
 
@@ -11,6 +13,20 @@ fn toggle(tab: BrowserTab, name: Str) { tab.click(css("input[aria-label={name}]"
 fn is_away(tab: BrowserTab, name: Str) -> Bool {
   not tab.is_checked(css("input[aria-label={name}]"))
     and not (names_on(tab, "red") + names_on(tab, "blue")).has(name)
+}
+
+test "Undo goes back a hundred steps, and no further" {
+  set_time_limit(120s)
+  tab = open_halves(club_with([]))
+  tab.click("Play these teams")
+  for _ in 0..101 { toggle(tab, "Ivy") }
+  for _ in 0..100 {
+    expect not tab.is_disabled("Undo")
+    tab.click("Undo")
+  }
+
+  expect tab.is_disabled("Undo") and tab.is_visible("Game on")
+  expect (names_on(tab, "red") + names_on(tab, "blue")).has("Ivy")
 }
 
 test "in a tab that was behind, Undo takes back just its own step" {
@@ -119,6 +135,19 @@ test "where Undo stops, the page says why, and Redo still works" {
   expect tab.screen().contains("Undo stops here") and tab.is_disabled("Undo")
   tab.click("Redo")
   expect not is_away(tab, "Ivy") and not tab.is_disabled("Undo")
+}
+
+test "Undo goes gray only on the press that it refuses, each time that it gets there" {
+  tab = open_equals()
+  for step in ["Play these teams", "Finish game"] { tab.click(step) }
+  wait(12h)
+  for _ in 0..2 {
+    toggle(tab, "Ivy")
+    tab.click("Undo")
+    expect is_away(tab, "Ivy") and not tab.is_disabled("Undo")
+    tab.click("Undo")
+    expect tab.is_disabled("Undo")
+  }
 }
 
 test "Redo can't call off a game that has finished by itself" {

@@ -1,5 +1,6 @@
 import test_tabs { BrowserTab, css }
-import ../visits { open_teams }
+import ../rules/player { Rating }
+import ../visits { club_with, open_halves, open_split, open_teams }
 
 with test_tabs
 
@@ -24,4 +25,20 @@ test "an extra player counts in full, or is scaled away as a rolling sub" {
   tab.click("Is a rolling sub")
   expect tab.has_text(css(".allowance"), "scaled to 3 on the pitch")
   expect figures(tab, "skills") == "14 16 20 15 19 23 53 54"
+}
+
+test "the verdict goes from Close to Uneven as one player gets stronger" {
+  cases: [(Rating, Str)] = [(6, "Close 5% gap"), (7, "Slight edge 10% gap"), (8, "Uneven 14% gap")]
+  (rating, verdict) = cases[each(0..3)]
+  tab = open_halves(club_with([], ratings: [("Ann", rating)]))
+  expect tab.texts(css(".verdict")) == [verdict]
+}
+
+test "two of three teams may have an extra player" {
+  tab = open_split(club_with([]), ["Ann", "Bo", "Cy"], ["Di", "Ed", "Flo"], yellow: ["Gus", "Hal"])
+  expect tab.texts(css(".verdict span")) == ["34% gap"]
+  expect tab.has_text(css(".allowance"), "Red and Blue have an extra player, who counts in full.")
+  tab.click("Is a rolling sub")
+  expect tab.texts(css(".verdict span"))[0] == "0% gap"
+  expect tab.has_text(css(".allowance"), "Each skill is scaled to 2 on the pitch.")
 }

@@ -2,7 +2,9 @@ import json
 import test_tabs { css, open_tab, wait }
 import ../rules/fixtures { game_of }
 import ../rules/matchday { Matchday }
-import ../visits { choose_file, open_club, open_sample, open_teams, saved_day, small_club }
+import ../visits {
+  choose_file, club_with, open_club, open_halves, open_sample, open_teams, saved_day, small_club,
+}
 
 with test_tabs
 
@@ -41,6 +43,24 @@ test "regular pairs are listed, and each split says how many it parts" {
   tab.click("Deal teams")
   expect tab.texts(css(".parted"))[..2]
     == ["Parts 2 of 2 regular pairs", "Parts 1 of 2 regular pairs"]
+}
+
+test "nine regular pairs are listed, and the rest are counted" {
+  var club = club_with([])
+  club.games = List.filled(3, game_of([[0, 1, 2, 3], [4, 5, 6, 7]]))
+  tab = open_halves(club)
+  tab.click("History")
+  expect tab.count(css(".pairs li")) == 9 and tab.is_visible("And 3 more.")
+}
+
+test "a past game follows a rename, and has the old name again once that player is removed" {
+  tab = open_halves(club_with([]))
+  for step in ["Play these teams", "Finish game", "Roster", "Edit Ann"] { tab.click(step) }
+  tab.type("Name", "Zed")
+  for step in ["Save", "History"] { tab.click(step) }
+  expect tab.texts(css(".past-side span"))[0] == "Bo, Cy, Di, Zed"
+  for step in ["Roster", "Edit Zed", "Remove", "History"] { tab.click(step) }
+  expect tab.texts(css(".past-side span"))[0] == "Ann, Bo, Cy, Di"
 }
 
 test "the newest game comes first, and Forget takes only its own" {

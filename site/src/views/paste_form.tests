@@ -1,4 +1,5 @@
 import test_tabs { BrowserTab, css, open_tab }
+import ../visits { change_unheard, club_with, open_halves }
 
 with test_tabs
 
@@ -97,4 +98,19 @@ test "a list's ratings reach the roster, and only its names reach the display" {
   for shown in [tab.texts(css(".display"))[0], message] {
     expect names.all(name => shown.contains(name)) and not shown.bytes.any(byte => byte.is_digit())
   }
+}
+
+test "nobody on a list is added if another tab has just added one of them" {
+  tab = open_halves(club_with([]))
+  for step in ["Roster", "Paste a list"] { tab.click(step) }
+  tab.type("One to a line", "Kim\nLee")
+  change_unheard(tab, other => {
+    for step in ["Roster", "Add player"] { other.click(step) }
+    other.type("Name", "Lee")
+    other.click("Save")
+  })
+
+  tab.click("Add 2 players")
+  expect tab.texts(css(".player")).join(" ") == "Ann Bo Cy Di Ed Flo Gus Hal Ivy Jo Lee"
+  expect tab.is_visible("Nobody was added, since the roster has just changed in another tab.")
 }
