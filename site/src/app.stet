@@ -83,8 +83,8 @@ view Frame(children: view()) {
 
 fn run(command: Command) {
   match command {
-    :undo => state.step_back()
-    :redo => state.step_forward()
+    :undo => state.undo()
+    :redo => state.redo()
   }
 }
 

@@ -5,7 +5,6 @@ import locale
 import random { Rng }
 import storage
 import time
-import extra/undo { History }
 import widgets/toasts
 import ./rules/club { Club }
 import ./rules/history { Game }
@@ -19,20 +18,20 @@ import ./rules/shirt { Shirt }
 import ./rules/strength { ExtraPlayer }
 import ./rules/swapping { Swap }
 import ./rules/transfers { Transfer }
+import ./rules/undoing { Steps }
 
 const slot_key = "matchday"
 
 // Undoing a step from before another tab's change would erase that tab's work.
 live saved = storage.slot(slot_key, Matchday(Club()), on.outside_change: forget_steps())
-var steps = History<Matchday>.new(max_steps: 100)
-var is_undo_stopped = false  // The last step can't be undone, but there may be others to redo.
+var steps = Steps()
 
 pub live day = @saved.value
 pub live club = @day.club
 pub live judge = @club.judge()
 pub live remedy = if @day.teams() is some(teams) { swapping.remedy(teams, @judge) } else { none }
 pub live lineups = @day.lineups()
-pub live can_undo = @steps.can_undo() and not @is_undo_stopped
+pub live can_undo = @steps.can_undo()
 pub live can_redo = @steps.can_redo()
 
 // Who has joined, left or moved, since the organizer last said that she'd seen it.
@@ -53,11 +52,7 @@ fn save<R: Owned, E>(make_change: pure fn(edit Matchday, edit Rng) -> R fails E)
     make_change(edit it, edit rng)
   })
 
-  if @day != before {
-    @steps.record(before)
-    @is_undo_stopped = false
-  }
-
+  if @day != before { @steps.record(before) }
   answer
 }
 
@@ -111,26 +106,19 @@ fn change_club<E>(make_change: pure fn(edit Club) fails E) fails E {
   }
 }
 
-pub fn step_back() {
+pub fn undo() {
   catch_up()
-  var other = copy @day
-  if not @can_undo or not @steps.undo(edit other) { return }
-  if @day.can_undo_to(other, Clock.now()) {
-    return_to(other)
+  if not @can_undo { return }
+  if @steps.undo(@day, Clock.now()) is some(earlier) {
+    return_to(earlier)
   } else {
-    @steps.redo(edit other)
-    @is_undo_stopped = true
     toasts.show("Undo stops here, so that a game from over twelve hours ago stays in the history.")
   }
 }
 
-pub fn step_forward() {
+pub fn redo() {
   catch_up()
-  var other = copy @day
-  if @steps.redo(edit other) {
-    @is_undo_stopped = false
-    return_to(other)
-  }
+  if @steps.redo(@day) is some(later) { return_to(later) }
 }
 
 // During a game, people may already have changed shirts, and have to be told to change back.
@@ -155,14 +143,8 @@ fn brought_up_to_date(take earlier: Matchday) -> Matchday {
 }
 
 fn forget_steps() {
-  @steps.clear()
+  @steps = Steps()
   clear_news()
-}
-
-// A step that's recorded again ends Redo, as any new one does.
-fn forget_undone_steps() {
-  var earlier = copy @day
-  if @steps.undo(edit earlier) { @steps.record(earlier) } else { @steps.clear() }
 }
 
 pub fn today() -> time.Date { locale.local_date(Clock.now()) else time.date(Clock.now()) }
@@ -276,7 +258,7 @@ fn finish_if_overdue() {
     clear_news()
 
     // Redo could otherwise call the game off, or rewrite it.
-    forget_undone_steps()
+    @steps.end_redo()
   }
 }
 

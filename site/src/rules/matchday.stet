@@ -547,15 +547,3 @@ pub fn Matchday.skip_ids_of(edit self, later: Club) {
 pub fn Matchday.is_overdue(self, now: Moment) -> Bool {
   @kickoff is some(kickoff) and now - kickoff.at >= longest_game
 }
-
-// Whether Undo may go back to the day before the last step. It can't take out a game that began
-// twelve hours ago, unless that step replaced the whole club.
-pub fn Matchday.can_undo_to(self, earlier: Matchday, now: Moment) -> Bool {
-  newest = @club.games.first() else return true
-  copies = @club.games.count(game => game == newest)
-  loses_game = earlier.club.games.count(game => game == newest) < copies
-
-  // A game that the last step didn't finish has finished by itself since, and so is old.
-  is_recent = earlier.is_playing() and not earlier.is_overdue(now)
-  not loses_game or is_recent or earlier.club.stamp != @club.stamp
-}
