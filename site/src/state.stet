@@ -37,35 +37,24 @@ pub live can_redo = @steps.can_redo()
 // Who has joined, left or moved, since the organizer last said that she'd seen it.
 pub var news = List<Transfer>()
 
-// A phone that has just woken may get a tap before it has heard from other tabs, or run its timers.
-fn catch_up() {
-  @saved.read_again()
-  finish_if_overdue()
-}
+// Every change that the organizer makes is one step for Undo, and is made by one of these three.
+// - `change_stage` moves the day along, as a deal or a kickoff does, and clears the news.
+// - `change_seats` locks or moves players, and adds who moved to the news.
+// - `change_club` edits the roster, the history or a setting, and the teams follow.
+// The last two may name players, so they do nothing if another tab has replaced the club.
 
-fn save<R: Owned, E>(make_change: pure fn(edit Matchday, edit Rng) -> R fails E) -> R fails E {
+fn change_stage(make_change: pure fn(edit Matchday, edit Rng)) {
   catch_up()
   before = copy @day
-  seed = Random.below(1 << 48)
-  answer = @saved.change(it => {
-    var rng = random.new(seed)
-    make_change(edit it, edit rng)
-  })
-
-  if @day != before { @steps.record(before) }
-  answer
-}
-
-// Makes a change after which any news is out of date, such as a new deal.
-fn change(make_change: pure fn(edit Matchday, edit Rng)) {
-  save(make_change)
+  write(make_change)
   clear_news()
+  record_step(before)
 }
 
-// Makes a change that the teams outlast, and adds to the news whatever it does to them. It's
-// dropped if it was meant for a club that has since been replaced.
-fn adjust<R: Owned, E>(make_change: pure fn(edit Matchday, edit Rng) -> R fails E) -> ignorable R?
-    fails E {
+// Returns none if the club has been replaced.
+fn change_seats<R: Owned, E>(
+  make_change: pure fn(edit Matchday, edit Rng) -> R fails E,
+) -> ignorable R? fails E {
   meant_for = @club.stamp
   catch_up()
   if @club.stamp != meant_for {
@@ -74,9 +63,44 @@ fn adjust<R: Owned, E>(make_change: pure fn(edit Matchday, edit Rng) -> R fails 
   }
 
   before = copy @day
-  answer = save(make_change)
+  answer = write(make_change)
   report_since(before)
+  record_step(before)
   answer
+}
+
+fn change_club<E>(make_change: pure fn(edit Club) fails E) fails E {
+  has_finished = change_seats((edit it, edit rng) => {
+    was_playing = it.is_playing()
+    var changed = copy it.club
+    make_change(edit changed)
+    it.set_club(changed, edit rng)
+    was_playing and not it.is_playing()
+  })
+
+  if has_finished == true {
+    toasts.show("Too few players are left, so the game is finished.")
+    announce_finish()
+  }
+}
+
+// A phone that has just woken may get a tap before it has heard from other tabs, or run its timers.
+fn catch_up() {
+  @saved.read_again()
+  finish_if_overdue()
+}
+
+// The slot takes only a pure change, so the seed is drawn outside it.
+fn write<R: Owned, E>(make_change: pure fn(edit Matchday, edit Rng) -> R fails E) -> R fails E {
+  seed = Random.below(1 << 48)
+  @saved.change(it => {
+    var rng = random.new(seed)
+    make_change(edit it, edit rng)
+  })
+}
+
+fn record_step(take before: Matchday) {
+  if @day != before { @steps.record(before) }
 }
 
 fn report_since(earlier: Matchday) {
@@ -90,21 +114,6 @@ fn report_since(earlier: Matchday) {
 }
 
 pub fn clear_news() { @news = [] }
-
-fn change_club<E>(make_change: pure fn(edit Club) fails E) fails E {
-  has_finished = adjust((edit it, edit rng) => {
-    was_playing = it.is_playing()
-    var changed = copy it.club
-    make_change(edit changed)
-    it.set_club(changed, edit rng)
-    was_playing and not it.is_playing()
-  })
-
-  if has_finished == true {
-    toasts.show("Too few players are left, so the game is finished.")
-    announce_finish()
-  }
-}
 
 pub fn undo() {
   catch_up()
@@ -154,7 +163,7 @@ pub fn has_nothing_to_lose() -> Bool { @club.roster.players.is_empty() and @club
 pub fn replace_all(with_day: Matchday) {
   var replacement = brought_up_to_date(with_day)
   replacement.restamp(Random.below(1 << 48))
-  change((edit it, _) => it = copy replacement)
+  change_stage((edit it, _) => it = copy replacement)
 }
 
 pub fn load_sample() { replace_all(Matchday(sample.club_on(today()))) }
@@ -200,14 +209,14 @@ pub fn forget_game(game: Game, newer_copies: Size) {
   change_club(it => it.forget(game, newer_copies))
 }
 
-pub fn deal() { change((edit it, edit rng) => it.deal(edit rng)) }
+pub fn deal() { change_stage((edit it, edit rng) => it.deal(edit rng)) }
 
 pub fn choose(offer: Size) {
-  if offer != @day.chosen { change((edit it, _) => it.choose(offer)) }
+  if offer != @day.chosen { change_stage((edit it, _) => it.choose(offer)) }
 }
 
 pub fn lock(id: Int, team: Team) {
-  adjust((edit it, edit rng) => it.lock(id, team, edit rng)) catch _ {
+  change_seats((edit it, edit rng) => it.lock(id, team, edit rng)) catch _ {
     toasts.show(
       "The locks leave no room on {@club.shirts[team].label}. Unlock someone first.",
       kind: :warning,
@@ -215,23 +224,27 @@ pub fn lock(id: Int, team: Team) {
   }
 }
 
-pub fn unlock(ids: [Int]) { adjust((edit it, edit rng) => it.unlock(ids, edit rng)) }
+pub fn unlock(ids: [Int]) {
+  change_seats((edit it, edit rng) => it.unlock(ids, edit rng))
+}
 
-pub fn swap(swaps: [Swap]) { adjust((edit it, edit rng) => it.swap(swaps, edit rng)) }
+pub fn swap(swaps: [Swap]) {
+  change_seats((edit it, edit rng) => it.swap(swaps, edit rng))
+}
 
 pub fn swap_by_hand(one: Int, other: Int) {
-  adjust((edit it, edit rng) => it.swap_by_hand(one, other, edit rng))
+  change_seats((edit it, edit rng) => it.swap_by_hand(one, other, edit rng))
 }
 
 pub fn kick_off() {
   kickoff = Kickoff { at: Clock.now(), day: today() }
-  change((edit it, _) => it.kick_off(kickoff))
+  change_stage((edit it, _) => it.kick_off(kickoff))
 }
 
-pub fn reopen() { change((edit it, edit rng) => it.reopen(edit rng)) }
+pub fn reopen() { change_stage((edit it, edit rng) => it.reopen(edit rng)) }
 
 pub fn finish() {
-  change((edit it, _) => it.finish())
+  change_stage((edit it, _) => it.finish())
   announce_finish()
 }
 
