@@ -16,7 +16,7 @@ pub type Club {
   pub readonly shirts: [Shirt; max_teams] = [:red, :blue, :yellow, :white],
   pub extra_player: ExtraPlayer = :plays,
   pub is_sample: Bool = false,
-  pub stamp: Int = 0,  // It's new whenever the club is replaced, since ids then mean other people.
+  pub stamp: Int = 0,  // It's new whenever the club is replaced. See matchday/stamp.stet.
 }
   // No two teams share a shirt, even if more teams are added.
   claim every later in 0..max_teams {

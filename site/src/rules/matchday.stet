@@ -19,6 +19,8 @@ import ./split { Split }
 import ./staying { can_all_stay, has_one_latecomer_at_most, moves_nobody }
 import ./swapping { Swap }
 
+part matchday/stamp
+
 // A game that nobody finished is over after this long, or next week's ticks would rewrite it.
 pub const longest_game = 12h
 
@@ -534,14 +536,6 @@ fn filed(places: [Place], day: time.Date, take club: Club) -> Matchday {
   club.remember(places, day)
   club.roster.set_present(club.roster.players.map(player => player.id), false)
   Matchday { club }
-}
-
-pub fn Matchday.restamp(edit self, stamp: Int) { @club.stamp = stamp }
-
-// Going back to this day mustn't free the id of a player who was added later, since a form in
-// another tab may still have it.
-pub fn Matchday.skip_ids_of(edit self, later: Club) {
-  if @club.stamp == later.stamp { @club.roster.skip_ids_of(later.roster) }
 }
 
 pub fn Matchday.is_overdue(self, now: Moment) -> Bool {

@@ -47,7 +47,7 @@ fn Steps.leave_behind(edit self, take day: Matchday) {
 }
 
 // Whether going back one step would take out a game that began twelve hours ago. That doesn't count
-// if the step replaced the whole club.
+// if the step replaced the whole club (matchday/stamp.stet).
 fn loses_old_game(day: Matchday, earlier: Matchday, now: Moment) -> Bool {
   newest = day.club.games.first() else return false
   copies = day.club.games.count(game => game == newest)

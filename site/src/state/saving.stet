@@ -19,7 +19,7 @@ fn change_stage(make_change: pure fn(edit Matchday, edit Rng)) {
   record_step(before)
 }
 
-// Returns none if the club has been replaced.
+// Returns none if the club has been replaced (rules/matchday/stamp.stet).
 fn change_seats<R: Owned, E>(
   make_change: pure fn(edit Matchday, edit Rng) -> R fails E,
 ) -> ignorable R? fails E {

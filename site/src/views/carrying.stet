@@ -38,6 +38,7 @@ fn drop() {
 
 fn let_go() { (@carried, @target) = (none, none) }
 
+// The carried player's id would mean someone else (rules/matchday/stamp.stet).
 task let_go_if_club_is_replaced {
   restart on state.club.stamp
 

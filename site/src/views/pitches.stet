@@ -11,7 +11,7 @@ import ./carrying { CarriedShirt }
 import ./token { Token }
 
 pub view Pitches(teams: Split) {
-  // The key closes any menu or list that's about a player of a club that has been replaced.
+  // The key closes any menu or list when the club is replaced (rules/matchday/stamp.stet).
   <div class="pitches of-{teams.team_count}" key={state.club.stamp}>
     for team in 0..teams.team_count { <Pitch team={team} members={teams.members(team)}/> }
   </div>

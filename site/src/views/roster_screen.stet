@@ -8,7 +8,7 @@ import ./paste_form { PasteDialog }
 import ./player_form { NewPlayerDialog, PlayerDialog }
 import ./request_list { RequestList }
 
-// The keys close any form that's about the players of a club that has been replaced.
+// The keys close any form about players when the club is replaced (rules/matchday/stamp.stet).
 pub view RosterScreen() {
   var is_adding = false
   var is_pasting = false
