@@ -1,7 +1,7 @@
 import test_tabs { css, open_blank_tab, open_tab, role }
 import ./rules/club { Club }
 import ./rules/fixtures { game_of }
-import ./visits { move, names_on, open_club, open_sample, open_teams, small_club }
+import ./visits { move, names_on, news_on, open_club, open_sample, open_teams, small_club }
 
 with test_tabs
 
@@ -67,7 +67,7 @@ test "an Undo during a game says who goes back" {
   tab.click("Play these teams")
   move(tab, "Di", "Blue")
   tab.click("Undo")
-  expect tab.texts(css(".news li")) == ["Di moves to Blue", "Di moves to Red"]
+  expect news_on(tab) == ["Di moves to Blue", "Di moves to Red"]
 }
 
 test "two tabs keep each other's ticks, and neither can undo the other's" {

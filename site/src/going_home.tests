@@ -1,6 +1,9 @@
 // What the history says of a game that people left before it was over.
 import test_tabs { BrowserTab, css, open_tab, wait }
-import ./visits { choose_file, move, names_on, open_equals, saved_day, tap_unheard }
+import ./visits {
+  choose_file, history_after_finish, history_in, move, names_on, open_equals, saved_day,
+  tap_unheard, toggle,
+}
 
 with test_tabs
 
@@ -13,23 +16,8 @@ fn open_game() -> BrowserTab {
   tab
 }
 
-fn toggle(tab: BrowserTab, names: [Str]) {
-  for name in names { tab.click(css("input[aria-label={name}]")) }
-}
-
 fn remove(tab: BrowserTab, name: Str) {
   for step in ["Roster", "Edit {name}", "Remove", "Match day"] { tab.click(step) }
-}
-
-// The sides of every past game, with Red's first.
-fn history_in(tab: BrowserTab) -> List<Text> {
-  tab.click("History")
-  tab.texts(css(".past-side span"))
-}
-
-fn finished(tab: BrowserTab) -> List<Text> {
-  tab.click("Finish game")
-  history_in(tab)
 }
 
 test "those who go home leave the pitches and the display, but not the history" {
@@ -41,7 +29,7 @@ test "those who go home leave the pitches and the display, but not the history" 
   wall = open_tab("/display")
   expect wall.texts(css(".shirt-red li")) == reds and wall.texts(css(".shirt-blue li")) == blues
   tab.reload()
-  expect finished(tab) == starting_teams
+  expect history_after_finish(tab) == starting_teams
 }
 
 test "the record outlasts the twelve-hour finish" {
@@ -58,7 +46,7 @@ test "the record goes with a backup to another browser" {
   phone = open_tab("/roster", browser: "phone")
   choose_file(phone, tab.downloads()[0].text())
   for step in ["Replace", "Match day"] { phone.click(step) }
-  expect finished(phone) == starting_teams
+  expect history_after_finish(phone) == starting_teams
 }
 
 test "two tabs keep one record" {
@@ -67,14 +55,14 @@ test "two tabs keep one record" {
   toggle(tab, ["Ann"])
   toggle(other, ["Bo"])
   tap_unheard(tab, [css("input[aria-label=Cy]")])
-  expect finished(tab) == starting_teams and history_in(other) == starting_teams
+  expect history_after_finish(tab) == starting_teams and history_in(other) == starting_teams
 }
 
 test "a tab that starts the same game late doesn't wipe its record" {
   tab = open_equals()
   tap_unheard(tab, ["Play these teams", css("input[aria-label=Ann]")])
   tab.click("Play these teams")
-  expect finished(tab) == starting_teams
+  expect history_after_finish(tab) == starting_teams
 }
 
 test "with too few left, the game is finished, and Undo brings it back" {
@@ -90,7 +78,7 @@ test "with too few left, the game is finished, and Undo brings it back" {
   expect history_in(tab) == []
   tab.click("Match day")
   expect (names_on(tab, "red") + names_on(tab, "blue")).sorted() == ["Gus", "Hal"]
-  expect finished(tab) == starting_teams
+  expect history_after_finish(tab) == starting_teams
 }
 
 test "a game that a removal ends is said to be in the history only if it's been saved there" {
@@ -114,13 +102,13 @@ test "a latecomer is recorded beside someone unticked and someone removed" {
   tab = open_game()
   toggle(tab, ["Ann", "Ivy"])
   remove(tab, "Hal")
-  expect finished(tab) == ["Ann, Bo, Cy, Di, Ivy", "Ed, Flo, Gus, Hal"]
+  expect history_after_finish(tab) == ["Ann, Bo, Cy, Di, Ivy", "Ed, Flo, Gus, Hal"]
 }
 
 test "someone who comes back is recorded once" {
   tab = open_game()
   toggle(tab, ["Ann", "Ann"])
-  expect finished(tab) == starting_teams
+  expect history_after_finish(tab) == starting_teams
 }
 
 test "someone who's renamed and removed is recorded by their last name" {
@@ -130,7 +118,7 @@ test "someone who's renamed and removed is recorded by their last name" {
   tab.type("Name", "Anna")
   tab.click("Save")
   remove(tab, "Anna")
-  expect finished(tab) == ["Anna, Bo, Cy, Di", "Ed, Flo, Gus, Hal"]
+  expect history_after_finish(tab) == ["Anna, Bo, Cy, Di", "Ed, Flo, Gus, Hal"]
 }
 
 test "Undo takes a mistaken tick out of the record, but unticking doesn't" {
@@ -138,7 +126,7 @@ test "Undo takes a mistaken tick out of the record, but unticking doesn't" {
   tab = open_game()
   toggle(tab, ["Ivy"])
   if is_undone { tab.click("Undo") } else { toggle(tab, ["Ivy"]) }
-  expect finished(tab)
+  expect history_after_finish(tab)
     == if is_undone { starting_teams } else { ["Ann, Bo, Cy, Di, Ivy", "Ed, Flo, Gus, Hal"] }
 }
 
@@ -146,7 +134,7 @@ test "going back to the splits forgets who left" {
   tab = open_game()
   toggle(tab, ["Ann"])
   for step in ["Back to splits", "Play these teams"] { tab.click(step) }
-  expect finished(tab) == ["Bo, Cy, Di", "Ed, Flo, Gus, Hal"]
+  expect history_after_finish(tab) == ["Bo, Cy, Di", "Ed, Flo, Gus, Hal"]
 }
 
 test "a move by hand counts, and so does the one that makes room for it" {
@@ -154,14 +142,14 @@ test "a move by hand counts, and so does the one that makes room for it" {
   for name in ["Bo", "Cy", "Di", "Flo", "Gus", "Hal"] { tab.click("Lock {name}") }
   move(tab, "Ann", "Blue")
   toggle(tab, ["Ann"])
-  expect finished(tab) == ["Bo, Cy, Di, Ed", "Ann, Flo, Gus, Hal"]
+  expect history_after_finish(tab) == ["Bo, Cy, Di, Ed", "Ann, Flo, Gus, Hal"]
 }
 
 test "locking someone where a leaver sent them isn't a move" {
   tab = open_game()
   toggle(tab, ["Ann", "Bo"])
   tab.click("Lock {names_on(tab, "red")[2]}")
-  expect finished(tab) == starting_teams
+  expect history_after_finish(tab) == starting_teams
 }
 
 // Hal leaves a game of five against four, and Ann is the only one on Red who's free to replace him.
@@ -184,13 +172,13 @@ test "once a leaver is back, the move that he forced counts" {
     expect names_on(tab, "blue").has("Hal")
   }
 
-  expect finished(tab) == ["Bo, Cy, Di, Hal, Ivy", "Ann, Ed, Flo, Gus"]
+  expect history_after_finish(tab) == ["Bo, Cy, Di, Hal, Ivy", "Ann, Ed, Flo, Gus"]
 }
 
 test "a latecomer makes a forced move count too, and the leaver stays where he was" {
   tab = open_game_without_hal()
   toggle(tab, ["Jo"])
-  expect finished(tab) == ["Bo, Cy, Di, Ivy, Jo", "Ann, Ed, Flo, Gus, Hal"]
+  expect history_after_finish(tab) == ["Bo, Cy, Di, Ivy, Jo", "Ann, Ed, Flo, Gus, Hal"]
 }
 
 test "a forced move doesn't count if nobody joins, or if their tick is undone" {
@@ -200,5 +188,5 @@ test "a forced move doesn't count if nobody joins, or if their tick is undone" {
     tab.click("Undo")
   }
 
-  expect finished(tab) == ["Ann, Bo, Cy, Di, Ivy", "Ed, Flo, Gus, Hal"]
+  expect history_after_finish(tab) == ["Ann, Bo, Cy, Di, Ivy", "Ed, Flo, Gus, Hal"]
 }

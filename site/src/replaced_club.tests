@@ -1,10 +1,12 @@
 // What becomes of a form or a tap that's about a player of a club that has since been replaced.
 import json
-import test_tabs { BrowserTab, css, open_tab, role }
+import test_tabs { css, open_tab, role }
 import ./rules/club { Club }
 import ./rules/matchday { Matchday }
 import ./rules/player { Player }
-import ./visits { change_unheard, club_with, open_equals, open_halves, restore, saved_day }
+import ./visits {
+  add_player, change_unheard, club_with, open_equals, open_halves, restore, saved_day,
+}
 
 with test_tabs
 
@@ -88,12 +90,6 @@ test "however the club is replaced, nothing that was begun before it changes any
   expect saved_day(tab) == replaced
   expect tab.is_visible("Nothing was changed, since another tab has replaced the club.")
     == (replacement == :unheard)
-}
-
-fn add_player(tab: BrowserTab, name: Str) {
-  for step in ["Roster", "Add player"] { tab.click(step) }
-  tab.type("Name", name)
-  tab.click("Save")
 }
 
 test "a form for a player whom Undo took away doesn't change the next one who's added" {

@@ -3,7 +3,10 @@ import test_tabs { BrowserTab, css }
 import ./rules/club { Club }
 import ./rules/fixtures { game_of }
 import ./rules/player { Player, Rating }
-import ./visits { ask, club_with, names_on, open_club, open_halves, saved_day }
+import ./visits {
+  ask, club_with, history_after_finish, move, names_on, news_on, open_club, open_halves, saved_day,
+  toggle,
+}
 
 with test_tabs
 
@@ -15,8 +18,6 @@ fn start_game(club: Club) -> BrowserTab {
 
 fn broken_in(tab: BrowserTab) -> List<Text> { tab.texts(css(".broken li")) }
 
-fn tick(tab: BrowserTab, name: Str) { tab.click(css("input[aria-label={name}]")) }
-
 test "a split counts the requests that apply, and those that it breaks are named in order" {
   tab = open_halves(club_with([
     "Di + Ed", "Ivy + Ann", "Ann + Bo", "Jo / Ivy", "Bo / Cy", "Cy / Hal",
@@ -25,7 +26,7 @@ test "a split counts the requests that apply, and those that it breaks are named
   expect broken_in(tab) == ["Keep together Di and Ed", "Keep apart Bo and Cy"]
   tab.click("Play these teams")
   expect broken_in(tab) == ["Keep together Di and Ed", "Keep apart Bo and Cy"]
-  tick(tab, "Di")
+  toggle(tab, ["Di"])
   expect broken_in(tab) == ["Keep apart Bo and Cy"]
 }
 
@@ -39,7 +40,7 @@ test "a new request moves nobody, and is named as broken even after a reload" {
   tab.click("Roster")
   ask(tab, "Ann / Bo")
   tab.click("Match day")
-  expect names_on(tab, "red") == ["Ann", "Bo", "Cy", "Di"] and tab.count(css(".news li")) == 0
+  expect names_on(tab, "red") == ["Ann", "Bo", "Cy", "Di"] and news_on(tab) == []
   tab.reload()
   expect broken_in(tab) == ["Keep apart Ann and Bo"]
 }
@@ -91,7 +92,7 @@ test "every deal keeps the requests, from week to week and through a rename" {
   for step in ["Roster", "Edit Ann"] { tab.click(step) }
   tab.type("Name", "Anna")
   for step in ["Save", "Match day"] { tab.click(step) }
-  for name in ["Anna", "Bo", "Cy", "Ed", "Flo", "Gus", "Hal"] { tick(tab, name) }
+  toggle(tab, ["Anna", "Bo", "Cy", "Ed", "Flo", "Gus", "Hal"])
   tab.click("Deal teams")
   expect tab.texts(css(".keeps")) == List.filled(3, "Keeps 1 of 1 request")
   expect are_always_together(tab, "Anna", "Bo")
@@ -118,7 +119,7 @@ test "even sizes come before a request, even if that leaves one split to offer" 
   expect teams_of(tab, "Ann") == [["Ann", "Bo", "Cy", "Di"]]
   expect tab.texts(css(".keeps")) == ["Keeps 3 of 4 requests"]
   expect tab.has_text(css(".teams"), "That takes more players, or fewer locks or requests.")
-  tick(tab, "Ivy")
+  toggle(tab, ["Ivy"])
   tab.click("Deal again")
   expect teams_of(tab, "Ann") == [["Ann", "Bo", "Cy", "Di", "Ed"]]
   expect tab.texts(css(".keeps")) == ["Keeps 4 of 4 requests"]
@@ -137,7 +138,7 @@ test "the only two keepers are parted in spite of a request, until they're locke
   expect tab.count(css(".suggestion")) == 0
   (on_red, on_blue) = if names_on(tab, "red").has("Ann") { ("Ann", "Bo") } else { ("Bo", "Ann") }
   tab.click("Lock {on_red}")
-  visits.move(tab, on_blue, "Red")
+  move(tab, on_blue, "Red")
   expect tab.texts(css(".keeps")) == List.filled(3, "Keeps 1 of 1 request") and broken_in(tab) == []
 }
 
@@ -159,11 +160,9 @@ test "a request comes before strength, and its two are a regular pair only once 
   expect tab.texts(css(".pairs strong, .pairs .badge")) == ["Ann & Bo", "4 games"]
 }
 
-fn news_on(tab: BrowserTab) -> List<Text> { tab.texts(css(".news li")) }
-
 test "the requests choose who makes room for a move, and nobody follows a partner until a deal" {
   tab = start_game(club_with(["Ann + Bo", "Ed + Flo", "Flo + Gus"]))
-  visits.move(tab, "Ann", "Blue")
+  move(tab, "Ann", "Blue")
   expect news_on(tab) == ["Ann moves to Blue", "Hal moves to Red"]
   expect broken_in(tab) == ["Keep together Ann and Bo"] and tab.count(css(".suggestion")) == 0
 
@@ -175,10 +174,9 @@ test "the requests choose who makes room for a move, and nobody follows a partne
 
 test "the requests choose who makes up for leavers, and the record has them where they were" {
   tab = start_game(club_with(["Ann + Bo", "Ed + Flo", "Flo + Gus"]))
-  for name in ["Cy", "Di"] { tick(tab, name) }
+  toggle(tab, ["Cy", "Di"])
   expect news_on(tab) == ["Cy leaves Red", "Di leaves Red", "Hal moves to Red"]
-  for step in ["Finish game", "History"] { tab.click(step) }
-  expect tab.texts(css(".past-side span")) == ["Ann, Bo, Cy, Di", "Ed, Flo, Gus, Hal"]
+  expect history_after_finish(tab) == ["Ann, Bo, Cy, Di", "Ed, Flo, Gus, Hal"]
 }
 
 // The two in the swap that's offered for a request, and what's said of it.
@@ -188,11 +186,11 @@ fn remedy_in(tab: BrowserTab) -> List<Text> {
 
 test "a latecomer joins a partner if that moves nobody, and otherwise a swap is offered" {
   tab = start_game(club_with(["Ivy + Ed", "Jo + Ed"], ratings: [("Gus", 7), ("Hal", 7)]))
-  tick(tab, "Ivy")
+  toggle(tab, ["Ivy"])
   expect tab.texts(css(".verdict")) == ["Uneven 32% gap"] and broken_in(tab) == []
   suggested = tab.texts(css(".swap .who"))
   expect suggested != [] and not suggested.has("Ivy") and not suggested.has("Ed")
-  tick(tab, "Jo")
+  toggle(tab, ["Jo"])
   expect news_on(tab) == ["Ivy joins Blue", "Jo joins Red"]
   expect broken_in(tab) == ["Keep together Jo and Ed"]
   expect remedy_in(tab) == ["Gus", "Jo", "Mends “Keep together: Jo and Ed”, and leaves a gap of 0%"]

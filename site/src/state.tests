@@ -1,5 +1,8 @@
 import test_tabs { css, open_blank_tab, open_tab, wait }
-import ./visits { choose_file, names_on, open_club, open_teams, small_club }
+import ./visits {
+  choose_file, history_after_finish, history_in, names_on, open_club, open_teams, small_club,
+  toggle,
+}
 
 with test_tabs
 
@@ -102,11 +105,9 @@ test "a game that an earlier version saved or backed up is recorded with whoever
     tab.store(:local, "matchday", earlier_save)
   }
 
-  for step in ["Match day", css("input[aria-label=Bo]"), "Finish game", "History"] {
-    tab.click(step)
-  }
-
-  expect tab.texts(css(".past-side span")) == ["Ann, Di", "Bo"]
+  tab.click("Match day")
+  toggle(tab, ["Bo"])
+  expect history_after_finish(tab) == ["Ann, Di", "Bo"]
 }
 
 test "a name that the old paste saved with its ratings stays as it is" {
@@ -126,6 +127,5 @@ test "a tick can't rewrite a game that's over, even before the timer has filed i
   expect tab.is_visible("Game on")
   tab.click("Cy")
   expect tab.texts(css(".turnout")) == ["1 of 7 · 0 keepers"]
-  tab.click("History")
-  expect tab.texts(css(".past-side span")) == ["Ann, Di", "Bo"]
+  expect history_in(tab) == ["Ann, Di", "Bo"]
 }

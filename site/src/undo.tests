@@ -3,12 +3,11 @@ import random
 import test_tabs { BrowserTab, css, role, wait }
 import ./rules/matchday { Matchday }
 import ./visits {
-  change_unheard, club_with, names_on, open_equals, open_halves, open_sample, restore, saved_day,
+  change_unheard, club_with, history_in, names_on, open_equals, open_halves, open_sample, restore,
+  saved_day, toggle,
 }
 
 with test_tabs
-
-fn toggle(tab: BrowserTab, name: Str) { tab.click(css("input[aria-label={name}]")) }
 
 fn is_away(tab: BrowserTab, name: Str) -> Bool {
   not tab.is_checked(css("input[aria-label={name}]"))
@@ -19,7 +18,7 @@ test "Undo goes back a hundred steps, and no further" {
   set_time_limit(120s)
   tab = open_halves(club_with([]))
   tab.click("Play these teams")
-  for _ in 0..101 { toggle(tab, "Ivy") }
+  for _ in 0..101 { toggle(tab, ["Ivy"]) }
   for _ in 0..100 {
     expect not tab.is_disabled("Undo")
     tab.click("Undo")
@@ -31,7 +30,7 @@ test "Undo goes back a hundred steps, and no further" {
 
 test "in a tab that was behind, Undo takes back just its own step" {
   tab = open_equals()
-  change_unheard(tab, other => toggle(other, "Hal"))
+  change_unheard(tab, other => toggle(other, ["Hal"]))
   tab.click("Lock Ann")
   expect tab.texts(css(".locked .name")) == ["Ann"]
   tab.click("Undo")
@@ -43,7 +42,7 @@ test "in a tab that's behind, neither Undo nor Redo erases the change that it mi
   tab = open_equals()
   tab.click("Lock Ann")
   if button == "Redo" { tab.click("Undo") }
-  change_unheard(tab, other => toggle(other, "Hal"))
+  change_unheard(tab, other => toggle(other, ["Hal"]))
   tab.click(button)
   expect is_away(tab, "Hal")
   tab.reload()
@@ -53,10 +52,10 @@ test "in a tab that's behind, neither Undo nor Redo erases the change that it mi
 test "a tab whose last save failed doesn't erase a change that it missed either" {
   tab = open_equals()
   tab.set_storage_full(true)
-  toggle(tab, "Ivy")
+  toggle(tab, ["Ivy"])
   tab.set_storage_full(false)
-  change_unheard(tab, other => toggle(other, "Hal"))
-  if each(false, true) { toggle(tab, "Gus") }
+  change_unheard(tab, other => toggle(other, ["Hal"]))
+  if each(false, true) { toggle(tab, ["Gus"]) }
   tab.click("Undo")
   tab.reload()
   expect is_away(tab, "Hal") and not is_away(tab, "Gus")
@@ -68,7 +67,7 @@ fn change_something(tab: BrowserTab, choice: Size) {
   if buttons.get(choice) is some(button) and tab.is_visible(button) {
     tab.click(button)
   } else {
-    toggle(tab, if choice % 2 == 0 { "Hal" } else { "Ivy" })
+    toggle(tab, [if choice % 2 == 0 { "Hal" } else { "Ivy" }])
   }
 }
 
@@ -106,17 +105,12 @@ test "Undo and Redo go through just this tab's steps since the last change that 
   }
 }
 
-fn history_in(tab: BrowserTab) -> List<Text> {
-  tab.click("History")
-  tab.texts(css(".past-side span"))
-}
-
 test "Undo takes back a later step, but not last week's game" {
   tab = open_equals()
   tab.click("Play these teams")
   if each(false, true) { tab.click("Finish game") }
   wait(13h)
-  toggle(tab, "Ivy")
+  toggle(tab, ["Ivy"])
   expect not is_away(tab, "Ivy")
   tab.click("Undo")
   expect is_away(tab, "Ivy")
@@ -129,7 +123,7 @@ test "Undo takes back a later step, but not last week's game" {
 test "where Undo stops, the page says why, and Redo still works" {
   tab = open_equals()
   for step in ["Play these teams", "Finish game"] { tab.click(step) }
-  toggle(tab, "Ivy")
+  toggle(tab, ["Ivy"])
   wait(12h)
   for _ in 0..2 { tab.click("Undo") }
   expect tab.screen().contains("Undo stops here") and tab.is_disabled("Undo")
@@ -142,7 +136,7 @@ test "Undo goes gray only on the press that it refuses, each time that it gets t
   for step in ["Play these teams", "Finish game"] { tab.click(step) }
   wait(12h)
   for _ in 0..2 {
-    toggle(tab, "Ivy")
+    toggle(tab, ["Ivy"])
     tab.click("Undo")
     expect is_away(tab, "Ivy") and not tab.is_disabled("Undo")
     tab.click("Undo")
@@ -259,7 +253,7 @@ test "however much time passes, Undo and Redo take every step but one that would
     match errand {
       :go_on => go_on(tab)
       :call_off => if tab.is_visible("Back to splits") { tab.click("Back to splits") }
-      :tick => toggle(tab, "Ivy")
+      :tick => toggle(tab, ["Ivy"])
       :forget => if not history_in(tab).is_empty() { tab.click(css(".game:first-of-type button")) }
       :restore => restore(tab, backup)
       :undo => tab.press("ctrl+z")

@@ -1,4 +1,4 @@
-// Ways for page tests to open the page on a known club.
+// What the page tests share: clubs to start from, and ways to open, work and read the page.
 import json
 import test_tabs { BrowserTab, css, open_blank_tab, open_tab, role }
 import ./rules/club { Club }
@@ -122,6 +122,30 @@ pub fn open_sample() -> BrowserTab {
 // The names on a team's pitch, in alphabetical order.
 pub fn names_on(tab: BrowserTab, shirt: Str) -> List<Text> {
   tab.texts(css(".pitch.shirt-{shirt} .name")).sorted()
+}
+
+pub fn news_on(tab: BrowserTab) -> List<Text> { tab.texts(css(".news li")) }
+
+// Goes to History, and reads the sides of every past game, with Red's first.
+pub fn history_in(tab: BrowserTab) -> List<Text> {
+  tab.click("History")
+  tab.texts(css(".past-side span"))
+}
+
+pub fn history_after_finish(tab: BrowserTab) -> List<Text> {
+  tab.click("Finish game")
+  history_in(tab)
+}
+
+// Ticks each of these players in turn, or unticks one who's ticked.
+pub fn toggle(tab: BrowserTab, names: [Str]) {
+  for name in names { tab.click(css("input[aria-label={name}]")) }
+}
+
+pub fn add_player(tab: BrowserTab, name: Str) {
+  for step in ["Roster", "Add player"] { tab.click(step) }
+  tab.type("Name", name)
+  tab.click("Save")
 }
 
 pub fn move(tab: BrowserTab, name: Str, shirt: Str) {

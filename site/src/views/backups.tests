@@ -1,5 +1,5 @@
 import test_tabs { css, open_tab, wait }
-import ../visits { choose_file, open_club, open_teams, saved_day, small_club }
+import ../visits { add_player, choose_file, open_club, open_teams, saved_day, small_club }
 
 with test_tabs
 
@@ -33,10 +33,7 @@ test "a restore can still be undone later, if the backup was made during a game"
   for step in ["Play these teams", "Roster", "Save a backup"] { tab.click(step) }
   wait(13h)
   if each(false, true) { _ = open_tab("/display") }
-  tab.click("Add player")
-  tab.type("Name", "Hal")
-  tab.click("Save")
-
+  add_player(tab, "Hal")
   choose_file(tab, tab.downloads()[0].text())
   tab.click("Replace")
   wait(2m)

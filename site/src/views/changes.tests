@@ -1,11 +1,9 @@
 import json
-import test_tabs { BrowserTab, css }
+import test_tabs { css }
 import ../rules/matchday { Matchday }
-import ../visits { names_on, open_equals, open_sample, open_teams, saved_day }
+import ../visits { names_on, news_on, open_equals, open_sample, open_teams, saved_day, toggle }
 
 with test_tabs
-
-fn news_on(tab: BrowserTab) -> List<Text> { tab.texts(css(".news li")) }
 
 // With Gil, Blue has 30 to Red's 19 in stamina. Once Di and Cy have swapped, it's 28 to 21 there,
 // 20 to 15 in attack, and 22 to 18 in defense.
@@ -41,7 +39,7 @@ test "a swap or two make a full game close again" {
 test "a tick that's taken back leaves the teams as they were" {
   tab = open_teams(red: ["Fay", "Di", "Ann"], blue: ["Ed", "Cy", "Bo"])
   tab.click("Gil")
-  tab.click(css("input[aria-label=Gil]"))
+  toggle(tab, ["Gil"])
   expect names_on(tab, "blue") == ["Bo", "Cy", "Ed"] and news_on(tab).size == 2
   tab.click("Deal again")
   expect news_on(tab) == []
@@ -51,7 +49,7 @@ test "a tick that's taken back leaves the teams as they were" {
 test "the page says when even sizes cost someone their lock" {
   tab = open_teams(red: ["Di", "Ann", "Gil"], blue: ["Cy", "Bo"])
   for name in ["Di", "Ann", "Gil"] { tab.click("Lock {name}") }
-  tab.click(css("input[aria-label=Cy]"))
+  toggle(tab, ["Cy"])
   expect news_on(tab)
     == ["Cy leaves Blue", "Di is unlocked and moves to Blue, to keep the sizes even"]
 }

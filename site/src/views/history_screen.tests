@@ -3,7 +3,8 @@ import test_tabs { css, open_tab, wait }
 import ../rules/fixtures { game_of }
 import ../rules/matchday { Matchday }
 import ../visits {
-  choose_file, club_with, open_club, open_halves, open_sample, open_teams, saved_day, small_club,
+  choose_file, club_with, history_in, open_club, open_halves, open_sample, open_teams, saved_day,
+  small_club,
 }
 
 with test_tabs
@@ -57,10 +58,10 @@ test "a past game follows a rename, and has the old name again once that player 
   tab = open_halves(club_with([]))
   for step in ["Play these teams", "Finish game", "Roster", "Edit Ann"] { tab.click(step) }
   tab.type("Name", "Zed")
-  for step in ["Save", "History"] { tab.click(step) }
-  expect tab.texts(css(".past-side span"))[0] == "Bo, Cy, Di, Zed"
-  for step in ["Roster", "Edit Zed", "Remove", "History"] { tab.click(step) }
-  expect tab.texts(css(".past-side span"))[0] == "Ann, Bo, Cy, Di"
+  tab.click("Save")
+  expect history_in(tab)[0] == "Bo, Cy, Di, Zed"
+  for step in ["Roster", "Edit Zed", "Remove"] { tab.click(step) }
+  expect history_in(tab)[0] == "Ann, Bo, Cy, Di"
 }
 
 test "the newest game comes first, and Forget takes only its own" {

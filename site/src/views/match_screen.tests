@@ -2,7 +2,7 @@ import json
 import test_tabs { css, role, wait }
 import ../rules/matchday { Matchday }
 import ../visits {
-  names_on, open_club, open_equals, open_sample, open_teams, saved_day, tap_unheard, small_club,
+  names_on, open_club, open_equals, open_sample, open_teams, saved_day, small_club, tap_unheard,
 }
 
 with test_tabs

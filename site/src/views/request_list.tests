@@ -12,12 +12,12 @@ const ann_bo = "Keep together Ann and Bo"
 const cy_di = "Keep apart Cy and Di"
 const bo_ed = "Keep apart Bo and Ed"
 
-fn open_list(requests: [Str]) -> BrowserTab { open_club(club_with(requests), path: "/roster") }
+fn open_requests(requests: [Str]) -> BrowserTab { open_club(club_with(requests), path: "/roster") }
 
 fn list_in(tab: BrowserTab) -> List<Text> { tab.texts(css(".request")) }
 
 test "a new request goes last, and the list outlasts a reload and a rename" {
-  tab = open_list([])
+  tab = open_requests([])
   for request in three { ask(tab, request) }
   tab.reload()
   expect list_in(tab) == [ann_bo, cy_di, bo_ed]
@@ -35,14 +35,14 @@ test "a request that's refused says why, and changes nothing" {
     (3, "Bo / Ann", "There's already a request about these two. Remove it first."),
     (10, "Gus + Hal", "The list is full, at 10 requests. Remove one first."),
   )
-  tab = open_list(ten[..size])
+  tab = open_requests(ten[..size])
   before = tab.stored(:local, "matchday")
   ask(tab, request)
   expect tab.texts(role(:alert)) == [reason] and tab.stored(:local, "matchday") == before
 }
 
 test "a request needs both of its players chosen" {
-  tab = open_list([])
+  tab = open_requests([])
   tab.click("Add request")
   tab.type("Second player", "Bo")
   tab.click("Save")
@@ -50,7 +50,7 @@ test "a request needs both of its players chosen" {
 }
 
 test "removing a player takes their requests, and Undo and a backup bring them back in order" {
-  tab = open_list(three)
+  tab = open_requests(three)
   for step in ["Edit Bo", "Remove"] { tab.click(step) }
   expect list_in(tab) == [cy_di]
   for step in ["Undo", "Save a backup"] { tab.click(step) }
@@ -65,7 +65,7 @@ test "removing a player takes their requests, and Undo and a backup bring them b
 test "a backup whose request names a stranger, or has no known kind, is refused" {
   (good, bad) =
     each((`"second":4`, `"second":10`), (`"together"`, `"near"`), (`,"kind":"apart"`, ""))
-  tab = open_list(three)
+  tab = open_requests(three)
   before = tab.stored(:local, "matchday")
   tab.click("Save a backup")
   choose_file(tab, tab.downloads()[0].text().replace(good, bad))
@@ -74,7 +74,7 @@ test "a backup whose request names a stranger, or has no known kind, is refused"
 }
 
 test "an earlier version's backup or save loads with no requests" {
-  tab = open_list(three)
+  tab = open_requests(three)
   if each(false, true) {
     choose_file(tab, "\{\"fair_team_picker\": {earlier_save}}")
     tab.click("Replace")
@@ -86,7 +86,7 @@ test "an earlier version's backup or save loads with no requests" {
 }
 
 test "two tabs keep each other's requests" {
-  tab = open_list(["Ann + Bo"])
+  tab = open_requests(["Ann + Bo"])
   other = open_tab("/roster")
   ask(tab, "Cy / Di")
   ask(other, "Bo / Ed")
@@ -94,14 +94,14 @@ test "two tabs keep each other's requests" {
 }
 
 test "a tab that's behind removes just the request that's tapped" {
-  tab = open_list(three)
+  tab = open_requests(three)
   tap_unheard(tab, ["Remove the request for Ann and Bo"])
   tab.click("Remove the request for Cy and Di")
   expect list_in(tab) == [bo_ed]
 }
 
 test "a tab that's behind can't ask about a player who has gone" {
-  tab = open_list([])
+  tab = open_requests([])
   tap_unheard(tab, ["Edit Bo", "Remove"])
   ask(tab, "Ann + Bo")
   expect tab.texts(role(:alert)) == ["Choose two players who are on the roster."]
@@ -113,7 +113,7 @@ test "a request is moved by two taps on a phone, and Undo puts it back" {
   tab = open_blank_tab()
   tab.add_touch_screen()
   tab.resize(360, 740)
-  _ = open_list(three)
+  _ = open_requests(three)
   tab.visit("/roster")
   expect not tab.overflows_horizontally(css("html"))
   tab.tap("Move Keep apart: Bo and Ed")
@@ -155,7 +155,7 @@ test "on a phone, a link at the top of a long roster leads to the requests, each
 }
 
 test "a link leads to the requests only if there are players to ask about" {
-  tab = open_list([])
+  tab = open_requests([])
   expect tab.is_visible(role(:link, "Requests"))
   empty = open_tab("/roster", browser: "phone")
   expect empty.is_visible("Add player") and not empty.is_visible(role(:link, "Requests"))

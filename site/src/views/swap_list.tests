@@ -1,18 +1,19 @@
 import test_tabs { BrowserTab, css, open_blank_tab, open_tab }
 import ../rules/player { Player }
 import ../visits {
-  club_with, names_on, open_equals, open_halves, open_split, saved_day, tap_unheard,
+  club_with, history_after_finish, names_on, news_on, open_equals, open_halves, open_split,
+  open_teams, saved_day, tap_unheard, toggle,
 }
 
 with test_tabs
 
-fn open_list(tab: BrowserTab, name: Str) {
+fn open_swap_list(tab: BrowserTab, name: Str) {
   tab.click("Move {name}")
   tab.click("Swap with…")
 }
 
 fn swap(tab: BrowserTab, one: Str, other: Str) {
-  open_list(tab, one)
+  open_swap_list(tab, one)
   tab.click("Swap with {other}")
 }
 
@@ -24,20 +25,13 @@ fn is_list_open(tab: BrowserTab) -> Bool { tab.count(css("dialog.swap-list")) ==
 
 fn locked_in(tab: BrowserTab) -> List<Text> { tab.texts(css(".locked .name")).sorted() }
 
-fn untick(tab: BrowserTab, name: Str) { tab.click(css("input[aria-label={name}]")) }
-
-fn history_in(tab: BrowserTab) -> List<Text> {
-  for step in ["Finish game", "History"] { tab.click(step) }
-  tab.texts(css(".past-side span"))
-}
-
 test "a swap may widen the gap, locks nobody, is saved, and is undone in one step" {
   tab = open_halves(club_with([], ratings: [("Ann", 9), ("Ed", 7)]))
   expect tab.texts(css(".verdict"))[0] == "Slight edge 9% gap"
   swap(tab, "Ann", "Flo")
   expect names_on(tab, "red") == ["Bo", "Cy", "Di", "Flo"] and not is_list_open(tab)
   expect tab.texts(css(".verdict"))[0] == "Uneven 24% gap" and locked_in(tab) == []
-  expect tab.texts(css(".news li")) == ["Ann moves to Blue", "Flo moves to Red"]
+  expect news_on(tab) == ["Ann moves to Blue", "Flo moves to Red"]
 
   tab.click("Undo")
   expect names_on(tab, "red") == ["Ann", "Bo", "Cy", "Di"] and tab.is_disabled("Undo")
@@ -50,7 +44,7 @@ test "a swap may widen the gap, locks nobody, is saved, and is undone in one ste
 test "the list has everyone on the other teams, and closing it changes nothing" {
   tab = open_split(club_with([]), ["Ann", "Bo", "Cy"], ["Di", "Ed", "Flo"], yellow: ["Gus", "Hal"])
   before = (tab.screen(), tab.stored(:local, "matchday"))
-  open_list(tab, "Ann")
+  open_swap_list(tab, "Ann")
   expect tab.texts(css("dialog :is(h2, h3, button)"))
     == ["Swap Ann with…", "Cancel", "Blue", "Di", "Ed", "Flo", "Yellow", "Gus", "Hal"]
   if each(false, true) { tab.click("Cancel") } else { tab.press("escape") }
@@ -62,8 +56,8 @@ test "the list has everyone on the other teams, and closing it changes nothing" 
 }
 
 test "the list is in order of name, and shows nothing else of the players" {
-  tab = visits.open_teams(red: ["Fay", "Di", "Ann"], blue: ["Ed", "Cy", "Bo"])
-  open_list(tab, "Cy")
+  tab = open_teams(red: ["Fay", "Di", "Ann"], blue: ["Ed", "Cy", "Bo"])
+  open_swap_list(tab, "Cy")
   expect listed_under(tab, "Red") == ["Ann", "Di", "Fay"]
   expect tab.texts(css("dialog")).map(text => text.replace(" ", ""))
     == ["SwapCywith…CancelRedAnnDiFay"]
@@ -78,7 +72,7 @@ test "a locked player doesn't swap, and others swap around the locks" {
     expect tab.is_visible("{locked} is locked, and can't swap. Tap their shirt to unlock them.")
     expect tab.texts(css("[aria-description=Locked]")) == ["Ed"]
     tab.click("Cancel")
-    expect saved_day(tab) == before and tab.count(css(".news li")) == 0
+    expect saved_day(tab) == before and news_on(tab) == []
   }
 
   swap(tab, "Bo", "Flo")
@@ -128,36 +122,36 @@ test "in a game, the display, the message and the record follow a swap" {
   tab = open_equals()
   tab.click("Play these teams")
   wall = open_tab("/display")
-  untick(tab, "Hal")
+  toggle(tab, ["Hal"])
   swap(tab, "Ann", "Ed")
   expect wall.texts(css(".shirt-red li")) == ["Bo", "Cy", "Di", "Ed"]
   expect wall.texts(css(".shirt-blue li")) == ["Ann", "Flo", "Gus"]
   wall.click("Copy for the group chat")
   expect wall.copied() == "🔴 Red: Bo, Cy, Di, Ed\n\n🔵 Blue: Ann, Flo, Gus"
-  expect history_in(tab) == ["Bo, Cy, Di, Ed", "Ann, Flo, Gus, Hal"]
+  expect history_after_finish(tab) == ["Bo, Cy, Di, Ed", "Ann, Flo, Gus, Hal"]
 }
 
 test "someone whom leavers sent across counts for the side that a swap then gives them" {
   tab = open_split(club_with([]), ["Ann", "Bo"], ["Cy", "Di", "Ed"], yellow: ["Flo", "Gus"])
   tab.click("Play these teams")
   for name in ["Cy", "Di"] { tab.click("Lock {name}") }
-  untick(tab, "Bo")
+  toggle(tab, ["Bo"])
   expect names_on(tab, "red") == ["Ann", "Ed"]
   swap(tab, "Ed", "Gus")
-  expect history_in(tab) == ["Ann, Bo, Gus", "Cy, Di", "Ed, Flo"]
+  expect history_after_finish(tab) == ["Ann, Bo, Gus", "Cy, Di", "Ed, Flo"]
 }
 
 test "an open list follows another tab" {
   tab = open_equals()
   tab.click("Play these teams")
-  open_list(tab, "Ann")
+  open_swap_list(tab, "Ann")
   other = open_tab("/")
-  untick(other, "Flo")
+  toggle(other, ["Flo"])
   expect listed_under(tab, "Blue") == ["Ed", "Gus", "Hal"]
   expect names_on(tab, "red").has("Ann") and names_on(tab, "blue") == ["Ed", "Gus", "Hal"]
 
   // It doesn't come back with a player who has been away.
-  for _ in 0..2 { untick(other, "Ann") }
+  toggle(other, ["Ann", "Ann"])
   expect tab.is_visible("Move Ann") and not is_list_open(tab)
 }
 

@@ -2,7 +2,7 @@ import json
 import random
 import test_tabs { BrowserTab, css, open_blank_tab, open_tab, role, wait }
 import ../rules/matchday { Matchday }
-import ../visits { choose_file, small_club }
+import ../visits { add_player, choose_file, small_club }
 
 with test_tabs
 
@@ -29,16 +29,10 @@ fn offered(tab: BrowserTab) -> List<Text> {
   tab.downloads()[earlier..].map(file => file.text())
 }
 
-fn add_hal(tab: BrowserTab) {
-  for step in ["Roster", "Add player"] { tab.click(step) }
-  tab.type("Name", "Hal")
-  tab.click("Save")
-}
-
 test "an unreadable save is offered as a file, through changes and reloads, until it's discarded" {
   tab = open_on(cut_save())
   expect tab.has_text(role(:alert), "can't be read") and offered(tab) == [cut_save()]
-  add_hal(tab)
+  add_player(tab, "Hal")
   expect offered(tab) == [cut_save()]
   tab.reload()
   expect tab.is_visible("Edit Hal") and offered(tab) == [cut_save()]
@@ -69,11 +63,7 @@ test "whatever happens in two tabs, both offer just the unreadable saves that we
         tab.store(:local, "matchday", text)
         kept.push(text)
       }
-      :change => {
-        for step in ["Roster", "Add player"] { tab.click(step) }
-        tab.type("Name", "P{turn}")
-        tab.click("Save")
-      }
+      :change => add_player(tab, "P{turn}")
       :undo => tab.press("ctrl+z")
       :restore => {
         tab.click("Roster")
@@ -99,7 +89,7 @@ test "whatever happens in two tabs, both offer just the unreadable saves that we
 test "a save that's discarded before any change stays gone" {
   tab = open_on(cut_save())
   for step in ["Discard", "Discard it"] { tab.click(step) }
-  add_hal(tab)
+  add_player(tab, "Hal")
   tab.reload()
   expect tab.count(role(:alert)) == 0 and tab.is_visible("Edit Hal")
 }
@@ -108,7 +98,7 @@ test "discarding keeps the changes that couldn't be saved meanwhile" {
   is_still_full = each(false, true)
   tab = open_on(cut_save())
   tab.set_storage_full(true)
-  add_hal(tab)
+  add_player(tab, "Hal")
   tab.set_storage_full(is_still_full)
   for step in ["Discard", "Discard it"] { tab.click(step) }
   expect offered(tab) == [] and tab.is_visible("Edit Hal") and not tab.is_disabled("Undo")
@@ -130,7 +120,7 @@ test "a save that's too large to set aside isn't saved over" {
   tab = open_on(large)
   tab.resize(360, 740)
   expect not tab.overflows_horizontally(css("html"))
-  add_hal(tab)
+  add_player(tab, "Hal")
   expect tab.is_visible("Your changes couldn't be saved on this device.")
   tab.reload()
   expect offered(tab) == [large]
