@@ -1,7 +1,9 @@
-import test_tabs { css, open_blank_tab, open_tab, role }
+import test_tabs { css, open_tab, role }
 import ./rules/club { Club }
 import ./rules/fixtures { game_of }
-import ./visits { move, names_on, news_on, open_club, open_sample, open_teams, small_club }
+import ./visits {
+  move, names_on, news_on, open_club, open_sample, open_saved, open_teams, small_club,
+}
 
 with test_tabs
 
@@ -43,9 +45,7 @@ test "ticks are counted, and outlast a reload" {
 }
 
 test "damaged saved data is reported" {
-  tab = open_blank_tab()
-  tab.store(:local, "matchday", "not JSON")
-  tab.visit("/")
+  tab = open_saved("not JSON")
   expect tab.has_text(role(:alert), "can't be read")
 }
 

@@ -1,8 +1,8 @@
 // What the history says of a game that people left before it was over.
 import test_tabs { BrowserTab, css, open_tab, wait }
 import ./visits {
-  choose_file, history_after_finish, history_in, move, names_on, open_equals, saved_day,
-  tap_unheard, toggle,
+  change_unheard, choose_file, history_after_finish, history_in, move, names_on, open_equals,
+  saved_day, start_game, toggle,
 }
 
 with test_tabs
@@ -10,18 +10,12 @@ with test_tabs
 const starting_teams: List<Text> = ["Ann, Bo, Cy, Di", "Ed, Flo, Gus, Hal"]
 const too_few = "Too few players are left, so the game is finished."
 
-fn open_game() -> BrowserTab {
-  tab = open_equals()
-  tab.click("Play these teams")
-  tab
-}
-
 fn remove(tab: BrowserTab, name: Str) {
   for step in ["Roster", "Edit {name}", "Remove", "Match day"] { tab.click(step) }
 }
 
 test "those who go home leave the pitches and the display, but not the history" {
-  tab = open_game()
+  tab = start_game(open_equals())
   toggle(tab, ["Ann", "Bo"])
   (reds, blues) = (names_on(tab, "red"), names_on(tab, "blue"))
   expect reds[..2] == ["Cy", "Di"] and (reds[2..] + blues).sorted() == ["Ed", "Flo", "Gus", "Hal"]
@@ -33,14 +27,14 @@ test "those who go home leave the pitches and the display, but not the history" 
 }
 
 test "the record outlasts the twelve-hour finish" {
-  tab = open_game()
+  tab = start_game(open_equals())
   toggle(tab, ["Ann", "Bo"])
   wait(13h)
   expect history_in(tab) == starting_teams
 }
 
 test "the record goes with a backup to another browser" {
-  tab = open_game()
+  tab = start_game(open_equals())
   toggle(tab, ["Ann", "Bo"])
   for step in ["Roster", "Save a backup"] { tab.click(step) }
   phone = open_tab("/roster", browser: "phone")
@@ -50,23 +44,23 @@ test "the record goes with a backup to another browser" {
 }
 
 test "two tabs keep one record" {
-  tab = open_game()
+  tab = start_game(open_equals())
   other = open_tab("/")
   toggle(tab, ["Ann"])
   toggle(other, ["Bo"])
-  tap_unheard(tab, [css("input[aria-label=Cy]")])
+  change_unheard(tab, third => toggle(third, ["Cy"]))
   expect history_after_finish(tab) == starting_teams and history_in(other) == starting_teams
 }
 
 test "a tab that starts the same game late doesn't wipe its record" {
   tab = open_equals()
-  tap_unheard(tab, ["Play these teams", css("input[aria-label=Ann]")])
+  change_unheard(tab, other => toggle(start_game(other), ["Ann"]))
   tab.click("Play these teams")
   expect history_after_finish(tab) == starting_teams
 }
 
 test "with too few left, the game is finished, and Undo brings it back" {
-  tab = open_game()
+  tab = start_game(open_equals())
   toggle(tab, ["Ann", "Bo", "Cy", "Di", "Ed", "Flo"])
   expect tab.is_visible("Game on") and not tab.is_visible(too_few)
   toggle(tab, ["Gus"])
@@ -99,20 +93,20 @@ test "too few before the kickoff drops the deal, and no game is said to be finis
 }
 
 test "a latecomer is recorded beside someone unticked and someone removed" {
-  tab = open_game()
+  tab = start_game(open_equals())
   toggle(tab, ["Ann", "Ivy"])
   remove(tab, "Hal")
   expect history_after_finish(tab) == ["Ann, Bo, Cy, Di, Ivy", "Ed, Flo, Gus, Hal"]
 }
 
 test "someone who comes back is recorded once" {
-  tab = open_game()
+  tab = start_game(open_equals())
   toggle(tab, ["Ann", "Ann"])
   expect history_after_finish(tab) == starting_teams
 }
 
 test "someone who's renamed and removed is recorded by their last name" {
-  tab = open_game()
+  tab = start_game(open_equals())
   toggle(tab, ["Ann"])
   for step in ["Roster", "Edit Ann"] { tab.click(step) }
   tab.type("Name", "Anna")
@@ -123,7 +117,7 @@ test "someone who's renamed and removed is recorded by their last name" {
 
 test "Undo takes a mistaken tick out of the record, but unticking doesn't" {
   is_undone = each(true, false)
-  tab = open_game()
+  tab = start_game(open_equals())
   toggle(tab, ["Ivy"])
   if is_undone { tab.click("Undo") } else { toggle(tab, ["Ivy"]) }
   expect history_after_finish(tab)
@@ -131,14 +125,14 @@ test "Undo takes a mistaken tick out of the record, but unticking doesn't" {
 }
 
 test "going back to the splits forgets who left" {
-  tab = open_game()
+  tab = start_game(open_equals())
   toggle(tab, ["Ann"])
   for step in ["Back to splits", "Play these teams"] { tab.click(step) }
   expect history_after_finish(tab) == ["Bo, Cy, Di", "Ed, Flo, Gus, Hal"]
 }
 
 test "a move by hand counts, and so does the one that makes room for it" {
-  tab = open_game()
+  tab = start_game(open_equals())
   for name in ["Bo", "Cy", "Di", "Flo", "Gus", "Hal"] { tab.click("Lock {name}") }
   move(tab, "Ann", "Blue")
   toggle(tab, ["Ann"])
@@ -146,7 +140,7 @@ test "a move by hand counts, and so does the one that makes room for it" {
 }
 
 test "locking someone where a leaver sent them isn't a move" {
-  tab = open_game()
+  tab = start_game(open_equals())
   toggle(tab, ["Ann", "Bo"])
   tab.click("Lock {names_on(tab, "red")[2]}")
   expect history_after_finish(tab) == starting_teams

@@ -1,24 +1,12 @@
 // How even a deal is once some players are locked.
 import test_tabs { BrowserTab, css }
-import ./rules/club { Club }
-import ./rules/fixtures { game_of, rated }
-import ./rules/player { Player, Rating }
-import ./visits { names_on, open_split, saved_day }
+import ./rules/fixtures { game_of }
+import ./rules/player { Rating }
+import ./visits { club_with, names_on, open_split, saved_day }
 
 with test_tabs
 
-// Kit and Lee are keepers. Anyone who has no rating here has 5 in each.
-fn club_of(names: [Str], ratings: [(Str, Rating)]) -> Club {
-  var club = Club()
-  for name in names {
-    rating = ratings.first_where(given => given.0 == name)?.1 else 5
-    player =
-      rated(0, if name is "Kit" | "Lee" { :keeper } else { :midfielder }, rating, rating, rating)
-    club.roster.add(Player { ..player, name }) catch _ { panic("the names differ") }
-  }
-
-  club
-}
+const keepers: [Str] = ["Kit", "Lee"]
 
 fn lock(tab: BrowserTab, names: [Str]) {
   for name in names { tab.click("Lock {name}") }
@@ -35,7 +23,8 @@ test "a strong keeper joins the two weak players who are locked" {
   half = each(0, 6)
   red: List<Str> = ["Ann", "Bo", "Cy", "Di", "Ivy"] + more[..half]
   blue: List<Str> = ["Ed", "Flo", "Gus", "Hal", "Kit"] + more[half..2 * half]
-  tab = open_split(club_of(red + blue, [("Ann", 3), ("Bo", 3), ("Kit", 9)]), red, blue)
+  ratings: [(Str, Rating)] = [("Ann", 3), ("Bo", 3), ("Kit", 9)]
+  tab = open_split(club_with([], names: red + blue, keepers: keepers, ratings: ratings), red, blue)
   lock(tab, ["Ann", "Bo"])
   for _ in 0..10 {
     tab.click("Deal again")
@@ -49,7 +38,8 @@ test "with three teams and two keepers, a lock doesn't cost its team a keeper" {
   red: List<Str> = ["Ann", "Bo", "Cy"]
   blue: List<Str> = ["Di", "Ed", "Kit"]
   yellow: List<Str> = ["Flo", "Gus", "Lee"]
-  club = club_of(red + blue + yellow, [("Ann", 1), ("Kit", 9)])
+  ratings: [(Str, Rating)] = [("Ann", 1), ("Kit", 9)]
+  club = club_with([], names: red + blue + yellow, keepers: keepers, ratings: ratings)
   tab = open_split(club, red, blue, yellow: yellow)
   lock(tab, ["Ann"])
   for _ in 0..10 {
@@ -61,14 +51,15 @@ test "with three teams and two keepers, a lock doesn't cost its team a keeper" {
 const eight: [Str] = ["Ann", "Bo", "Cy", "Di", "Ed", "Flo", "Gus", "Kit"]
 
 test "the last place on a team can go to the keeper, which makes a third split" {
-  tab = open_split(club_of(eight, []), ["Ann", "Bo", "Cy", "Flo"], ["Di", "Ed", "Gus", "Kit"])
+  club = club_with([], names: eight, keepers: keepers)
+  tab = open_split(club, ["Ann", "Bo", "Cy", "Flo"], ["Di", "Ed", "Gus", "Kit"])
   lock(tab, ["Ann", "Bo", "Cy", "Di", "Ed"])
   tab.click("Deal again")
   expect reds_in(tab).sorted() == ["Ann Bo Cy Flo", "Ann Bo Cy Gus", "Ann Bo Cy Kit"]
 }
 
 test "a keeper is parted from a regular teammate who's locked" {
-  var club = club_of(eight, [])
+  var club = club_with([], names: eight, keepers: keepers)
   club.games = List.filled(6, game_of([[0, 2], [1, 7]]))
   tab = open_split(club, ["Ann", "Cy", "Di", "Ed"], ["Bo", "Flo", "Gus", "Kit"])
   lock(tab, ["Ann", "Cy", "Bo"])

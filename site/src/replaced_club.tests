@@ -1,9 +1,7 @@
 // What becomes of a form or a tap that's about a player of a club that has since been replaced.
 import json
 import test_tabs { css, open_tab, role }
-import ./rules/club { Club }
 import ./rules/matchday { Matchday }
-import ./rules/player { Player }
 import ./visits {
   add_player, change_unheard, club_with, open_equals, open_halves, restore, saved_day,
 }
@@ -11,8 +9,7 @@ import ./visits {
 with test_tabs
 
 test "a form closes when another tab restores a different club, and changes nobody" {
-  var club = Club()
-  for name in ["Zoe", "Yan"] { club.roster.add(Player { id: 0, name }) }
+  club = club_with([], names: ["Zoe", "Yan"])
   tab = open_equals()
   for step in ["Roster", "Edit Ann", role(:button, "Keeper")] { tab.click(step) }
   expect tab.count(css("dialog")) == 1
@@ -24,8 +21,7 @@ test "a form closes when another tab restores a different club, and changes nobo
 
 test "a form for a new player outlasts a restore, and adds them only if this tab has heard of it" {
   is_heard = each(true, false)
-  var club = Club()
-  for name in ["Zoe", "Yan"] { club.roster.add(Player { id: 0, name }) }
+  club = club_with([], names: ["Zoe", "Yan"])
   tab = open_halves(club_with([]))
   for step in ["Roster", "Add player"] { tab.click(step) }
   tab.type("Name", "Kim")

@@ -5,16 +5,10 @@ import ./rules/fixtures { game_of }
 import ./rules/player { Player, Rating }
 import ./visits {
   ask, club_with, history_after_finish, move, names_on, news_on, open_club, open_halves, saved_day,
-  toggle,
+  start_game, toggle,
 }
 
 with test_tabs
-
-fn start_game(club: Club) -> BrowserTab {
-  tab = open_halves(club)
-  tab.click("Play these teams")
-  tab
-}
 
 fn broken_in(tab: BrowserTab) -> List<Text> { tab.texts(css(".broken li")) }
 
@@ -36,7 +30,8 @@ test "Match day says nothing of requests when none applies" {
 }
 
 test "a new request moves nobody, and is named as broken even after a reload" {
-  tab = if each(false, true) { start_game(club_with([])) } else { open_halves(club_with([])) }
+  tab = open_halves(club_with([]))
+  if each(false, true) { tab.click("Play these teams") }
   tab.click("Roster")
   ask(tab, "Ann / Bo")
   tab.click("Match day")
@@ -47,7 +42,7 @@ test "a new request moves nobody, and is named as broken even after a reload" {
 
 // Who's here, the display and the group chat's message.
 fn public_parts(requests: [Str]) -> List<Text> {
-  tab = start_game(club_with(requests))
+  tab = start_game(open_halves(club_with(requests)))
   ticks = tab.texts(css(".attendance"))
   for step in ["Show everyone", "Copy for the group chat"] { tab.click(step) }
   ticks + [tab.screen(), tab.copied() else panic("it was copied")]
@@ -161,7 +156,7 @@ test "a request comes before strength, and its two are a regular pair only once 
 }
 
 test "the requests choose who makes room for a move, and nobody follows a partner until a deal" {
-  tab = start_game(club_with(["Ann + Bo", "Ed + Flo", "Flo + Gus"]))
+  tab = start_game(open_halves(club_with(["Ann + Bo", "Ed + Flo", "Flo + Gus"])))
   move(tab, "Ann", "Blue")
   expect news_on(tab) == ["Ann moves to Blue", "Hal moves to Red"]
   expect broken_in(tab) == ["Keep together Ann and Bo"] and tab.count(css(".suggestion")) == 0
@@ -173,7 +168,7 @@ test "the requests choose who makes room for a move, and nobody follows a partne
 }
 
 test "the requests choose who makes up for leavers, and the record has them where they were" {
-  tab = start_game(club_with(["Ann + Bo", "Ed + Flo", "Flo + Gus"]))
+  tab = start_game(open_halves(club_with(["Ann + Bo", "Ed + Flo", "Flo + Gus"])))
   toggle(tab, ["Cy", "Di"])
   expect news_on(tab) == ["Cy leaves Red", "Di leaves Red", "Hal moves to Red"]
   expect history_after_finish(tab) == ["Ann, Bo, Cy, Di", "Ed, Flo, Gus, Hal"]
@@ -185,7 +180,9 @@ fn remedy_in(tab: BrowserTab) -> List<Text> {
 }
 
 test "a latecomer joins a partner if that moves nobody, and otherwise a swap is offered" {
-  tab = start_game(club_with(["Ivy + Ed", "Jo + Ed"], ratings: [("Gus", 7), ("Hal", 7)]))
+  tab = start_game(open_halves(club_with(["Ivy + Ed", "Jo + Ed"], ratings: [
+    ("Gus", 7), ("Hal", 7),
+  ])))
   toggle(tab, ["Ivy"])
   expect tab.texts(css(".verdict")) == ["Uneven 32% gap"] and broken_in(tab) == []
   suggested = tab.texts(css(".swap .who"))
@@ -225,7 +222,7 @@ test "a swap that mends two requests names both" {
 }
 
 test "a swap that both mends a request and cuts the gap is offered once" {
-  tab = start_game(club_with(["Ann / Bo"], ratings: [("Ann", 9), ("Bo", 9)]))
+  tab = start_game(open_halves(club_with(["Ann / Bo"], ratings: [("Ann", 9), ("Bo", 9)])))
   expect tab.texts(css(".gain")) == ["Mends “Keep apart: Ann and Bo”, and leaves a gap of 0%"]
 }
 

@@ -1,7 +1,7 @@
-import test_tabs { css, open_blank_tab, open_tab, wait }
+import test_tabs { css, open_tab, wait }
 import ./visits {
-  choose_file, history_after_finish, history_in, names_on, open_club, open_teams, small_club,
-  toggle,
+  choose_file, history_after_finish, history_in, names_on, open_club, open_saved, open_teams,
+  small_club, toggle,
 }
 
 with test_tabs
@@ -89,9 +89,7 @@ test "a backup has the changes that couldn't be saved" {
 }
 
 test "a game that an earlier version saved goes on where it was" {
-  tab = open_blank_tab()
-  tab.store(:local, "matchday", earlier_save)
-  tab.visit("/")
+  tab = open_saved(earlier_save)
   expect tab.is_visible("Game on") and tab.texts(css(".locked .name")) == ["Di"]
   expect names_on(tab, "white") == ["Ann", "Di"] and names_on(tab, "blue") == ["Bo"]
 }
@@ -111,9 +109,7 @@ test "a game that an earlier version saved or backed up is recorded with whoever
 }
 
 test "a name that the old paste saved with its ratings stays as it is" {
-  tab = open_blank_tab()
-  tab.store(:local, "matchday", earlier_save.replace("Ann", "Ann 8 3 6"))
-  tab.visit("/roster")
+  tab = open_saved(earlier_save.replace("Ann", "Ann 8 3 6"), path: "/roster")
   for step in ["Edit Ann 8 3 6", "Defender", "Save", "Match day"] { tab.click(step) }
   expect tab.texts(css(".shirt-white .line.defender .name")) == ["Di", "Ann 8 3 6"]
 }

@@ -29,33 +29,16 @@ pub fn small_club() -> Club {
   club
 }
 
-pub fn open_club(club: Club, path: Str = "/") -> BrowserTab {
-  open_saved(json.encode(Matchday(club)), path)
-}
+const usual_names: [Str] = ["Ann", "Bo", "Cy", "Di", "Ed", "Flo", "Gus", "Hal", "Ivy", "Jo"]
 
-// Opens the small club with just these players here, and this split on offer.
-pub fn open_teams(red: [Str] = [], blue: [Str] = []) -> BrowserTab {
-  open_split(small_club(), red, blue)
-}
-
-// Opens a club whose players are all alike, with this split on offer.
-pub fn open_equals(
-  red: [Str] = ["Ann", "Bo", "Cy", "Di"],
-  blue: [Str] = ["Ed", "Flo", "Gus", "Hal"],
-  away: [Str] = ["Ivy"],
-) -> BrowserTab {
-  var club = Club()
-  for name in red + blue + away {
-    club.roster.add(Player { id: 0, name }) catch _ { panic("the names differ") }
-  }
-
-  open_split(club, red, blue)
-}
-
-// The club in the requests' cases. Ann to Hal are here, and Ivy and Jo aren't. Each request is
-// written as "Ann + Bo" for together, or "Ann / Bo" for apart.
-pub fn club_with(requests: [Str], keepers: [Str] = [], ratings: [(Str, Rating)] = []) -> Club {
-  names: [Str] = ["Ann", "Bo", "Cy", "Di", "Ed", "Flo", "Gus", "Hal", "Ivy", "Jo"]
+// A club of midfielders with 5 in each rating, unless they're named in `keepers` or `ratings`. The
+// first eight are here. Each request is "Ann + Bo" for together, or "Ann / Bo" for apart.
+pub fn club_with(
+  requests: [Str],
+  names: [Str] = usual_names,
+  keepers: [Str] = [],
+  ratings: [(Str, Rating)] = [],
+) -> Club {
   var club = Club()
   for id, name in names {
     rating = ratings.first_where(rated => rated.0 == name)?.1 else 5
@@ -76,21 +59,19 @@ pub fn club_with(requests: [Str], keepers: [Str] = [], ratings: [(Str, Rating)] 
   club
 }
 
-// Opens that club with Ann, Bo, Cy and Di on Red, against Ed, Flo, Gus and Hal.
-pub fn open_halves(club: Club) -> BrowserTab {
-  open_split(club, ["Ann", "Bo", "Cy", "Di"], ["Ed", "Flo", "Gus", "Hal"])
+// Opens the page with this text as its save, which needn't be readable.
+pub fn open_saved(saved: Str, path: Str = "/") -> BrowserTab {
+  tab = open_blank_tab()
+  tab.store(:local, "matchday", saved)
+  tab.visit(path)
+  tab
 }
 
-// Adds a request such as "Ann + Bo" on the roster's screen.
-pub fn ask(tab: BrowserTab, request: Str) {
-  words = request.split(' ').list()
-  tab.click("Add request")
-  tab.click(role(:button, if words[1] == "+" { "Keep together" } else { "Keep apart" }))
-  tab.type("First player", words[0])
-  tab.type("Second player", words[2])
-  tab.click("Save")
+pub fn open_club(club: Club, path: Str = "/") -> BrowserTab {
+  open_saved(json.encode(Matchday(club)), path: path)
 }
 
+// Opens a club with just these players here, and this split on offer.
 pub fn open_split(take club: Club, red: [Str], blue: [Str], yellow: [Str] = []) -> BrowserTab {
   for player in copy club.roster.players {
     club.roster.set_present([player.id], (red + blue + yellow).has(player.name))
@@ -103,19 +84,37 @@ pub fn open_split(take club: Club, red: [Str], blue: [Str], yellow: [Str] = []) 
   })
 
   teams = split_of(seats, team_count: club.team_count)
-  open_saved("\{\"club\": {json.encode(club)}, \"offers\": [{json.encode(teams)}]}", "/")
+  open_saved("\{\"club\": {json.encode(club)}, \"offers\": [{json.encode(teams)}]}")
 }
 
-fn open_saved(saved: Str, path: Str) -> BrowserTab {
-  tab = open_blank_tab()
-  tab.store(:local, "matchday", saved)
-  tab.visit(path)
-  tab
+// Opens a split with Ann, Bo, Cy and Di on Red, against Ed, Flo, Gus and Hal.
+pub fn open_halves(club: Club) -> BrowserTab {
+  open_split(club, usual_names[..4], usual_names[4..8])
+}
+
+// Opens a split of the small club.
+pub fn open_teams(red: [Str] = [], blue: [Str] = []) -> BrowserTab {
+  open_split(small_club(), red, blue)
+}
+
+// Opens a split of a club of just these players, who are all alike.
+pub fn open_equals(
+  red: [Str] = ["Ann", "Bo", "Cy", "Di"],
+  blue: [Str] = ["Ed", "Flo", "Gus", "Hal"],
+  away: [Str] = ["Ivy"],
+) -> BrowserTab {
+  open_split(club_with([], names: red + blue + away), red, blue)
 }
 
 pub fn open_sample() -> BrowserTab {
   tab = open_tab("/")
   tab.click("Try it with a sample club")
+  tab
+}
+
+// Plays the chosen split, and hands back the tab.
+pub fn start_game(take tab: BrowserTab) -> BrowserTab {
+  tab.click("Play these teams")
   tab
 }
 
@@ -148,6 +147,16 @@ pub fn add_player(tab: BrowserTab, name: Str) {
   tab.click("Save")
 }
 
+// Adds a request such as "Ann + Bo" on the roster's screen.
+pub fn ask(tab: BrowserTab, request: Str) {
+  words = request.split(' ').list()
+  tab.click("Add request")
+  tab.click(role(:button, if words[1] == "+" { "Keep together" } else { "Keep apart" }))
+  tab.type("First player", words[0])
+  tab.type("Second player", words[2])
+  tab.click("Save")
+}
+
 pub fn move(tab: BrowserTab, name: Str, shirt: Str) {
   tab.click("Move {name}")
   tab.click("Move to {shirt} and lock")
@@ -169,16 +178,8 @@ pub fn saved_day(tab: BrowserTab) -> Matchday {
   json.decode<Matchday>(tab.stored(:local, "matchday") else panic("a club is saved"))
 }
 
-// Has these taps made as if in another tab, which this one hasn't heard from yet.
-pub fn tap_unheard(tab: BrowserTab, steps: [Str]) {
-  before = tab.stored(:local, "matchday")
-  for step in steps { tab.click(step) }
-  after = tab.stored(:local, "matchday")
-  tab.store(:local, "matchday", before)
-  tab.store(:local, "matchday", after, is_heard: false)
-}
-
-// Has another tab change the club. This one hasn't heard of that yet, and still has its Undo.
+// Has another tab, which starts on Match day, change the club. This one hasn't heard of that yet,
+// and still has its Undo.
 pub fn change_unheard(tab: BrowserTab, make_change: fn(BrowserTab)) {
   other = open_blank_tab(browser: "elsewhere")
   other.store(:local, "matchday", tab.stored(:local, "matchday"))

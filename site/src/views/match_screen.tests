@@ -2,7 +2,7 @@ import json
 import test_tabs { css, role, wait }
 import ../rules/matchday { Matchday }
 import ../visits {
-  names_on, open_club, open_equals, open_sample, open_teams, saved_day, small_club, tap_unheard,
+  change_unheard, names_on, open_club, open_equals, open_sample, open_teams, saved_day, small_club,
 }
 
 with test_tabs
@@ -97,7 +97,7 @@ test "a game that nobody finishes is over after twelve hours" {
 
 test "a new number of teams doesn't disturb a game that another tab has started" {
   tab = open_equals()
-  tap_unheard(tab, ["Play these teams"])
+  change_unheard(tab, other => other.click("Play these teams"))
   tab.click("3 teams")
   expect tab.is_visible("Game on") and tab.count(css(".pitch")) == 2
   expect names_on(tab, "red") == ["Ann", "Bo", "Cy", "Di"]

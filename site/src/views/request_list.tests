@@ -2,7 +2,7 @@ import test_tabs { BrowserTab, css, open_blank_tab, open_tab, role }
 import time
 import ../rules/fixtures { apart }
 import ../rules/sample
-import ../visits { ask, choose_file, club_with, open_club, tap_unheard }
+import ../visits { ask, change_unheard, choose_file, club_with, open_club }
 
 with test_tabs
 
@@ -95,14 +95,17 @@ test "two tabs keep each other's requests" {
 
 test "a tab that's behind removes just the request that's tapped" {
   tab = open_requests(three)
-  tap_unheard(tab, ["Remove the request for Ann and Bo"])
+  change_unheard(
+    tab,
+    other => for step in ["Roster", "Remove the request for Ann and Bo"] { other.click(step) },
+  )
   tab.click("Remove the request for Cy and Di")
   expect list_in(tab) == [bo_ed]
 }
 
 test "a tab that's behind can't ask about a player who has gone" {
   tab = open_requests([])
-  tap_unheard(tab, ["Edit Bo", "Remove"])
+  change_unheard(tab, other => for step in ["Roster", "Edit Bo", "Remove"] { other.click(step) })
   ask(tab, "Ann + Bo")
   expect tab.texts(role(:alert)) == ["Choose two players who are on the roster."]
   expect list_in(tab) == []

@@ -1,8 +1,8 @@
 import test_tabs { BrowserTab, css, open_blank_tab, open_tab }
 import ../rules/player { Player }
 import ../visits {
-  club_with, history_after_finish, names_on, news_on, open_equals, open_halves, open_split,
-  open_teams, saved_day, tap_unheard, toggle,
+  change_unheard, club_with, history_after_finish, names_on, news_on, open_equals, open_halves,
+  open_split, open_teams, saved_day, toggle,
 }
 
 with test_tabs
@@ -171,7 +171,7 @@ test "a tab that's behind is refused, and catches up with the other tab" {
   (steps, reason) = cases[each(0..5)]
   tab = open_equals()
   tab.click("Play these teams")
-  tap_unheard(tab, steps.map(step => step[..]))
+  change_unheard(tab, other => for step in steps { other.click(step) })
   before = saved_day(tab)
   swap(tab, "Ann", "Flo")
   expect tab.is_visible(reason) and saved_day(tab) == before
@@ -180,7 +180,7 @@ test "a tab that's behind is refused, and catches up with the other tab" {
 
 test "undoing a swap in a tab that was behind leaves the other tab's change" {
   tab = open_equals()
-  tap_unheard(tab, [css("input[aria-label=Hal]")])
+  change_unheard(tab, other => toggle(other, ["Hal"]))
   swap(tab, "Ann", "Flo")
   tab.click("Undo")
   expect names_on(tab, "red") == ["Ann", "Bo", "Cy", "Di"]

@@ -1,17 +1,10 @@
 import json
 import random
-import test_tabs { BrowserTab, css, open_blank_tab, open_tab, role, wait }
+import test_tabs { BrowserTab, css, open_tab, role, wait }
 import ../rules/matchday { Matchday }
-import ../visits { add_player, choose_file, small_club }
+import ../visits { add_player, choose_file, open_club, open_saved, small_club }
 
 with test_tabs
-
-fn open_on(saved: Str) -> BrowserTab {
-  tab = open_blank_tab()
-  tab.store(:local, "matchday", saved)
-  tab.visit("/")
-  tab
-}
 
 fn cut_save() -> Text {
   whole = json.encode(Matchday(small_club()))
@@ -30,7 +23,7 @@ fn offered(tab: BrowserTab) -> List<Text> {
 }
 
 test "an unreadable save is offered as a file, through changes and reloads, until it's discarded" {
-  tab = open_on(cut_save())
+  tab = open_saved(cut_save())
   expect tab.has_text(role(:alert), "can't be read") and offered(tab) == [cut_save()]
   add_player(tab, "Hal")
   expect offered(tab) == [cut_save()]
@@ -52,7 +45,7 @@ type Mishap = damage | change | undo | restore | reload | fill_or_free | discard
 
 test "whatever happens in two tabs, both offer just the unreadable saves that weren't discarded" {
   set_time_limit(120s)
-  tabs = [open_on(cut_save()), open_tab("/")]
+  tabs = [open_saved(cut_save()), open_tab("/")]
   var rng = random.new(each(0..12)), kept: List<Text> = [cut_save()], is_full = false
   for turn in 0..12 {
     tab = tabs[rng.below(2)]
@@ -87,7 +80,7 @@ test "whatever happens in two tabs, both offer just the unreadable saves that we
 }
 
 test "a save that's discarded before any change stays gone" {
-  tab = open_on(cut_save())
+  tab = open_saved(cut_save())
   for step in ["Discard", "Discard it"] { tab.click(step) }
   add_player(tab, "Hal")
   tab.reload()
@@ -96,7 +89,7 @@ test "a save that's discarded before any change stays gone" {
 
 test "discarding keeps the changes that couldn't be saved meanwhile" {
   is_still_full = each(false, true)
-  tab = open_on(cut_save())
+  tab = open_saved(cut_save())
   tab.set_storage_full(true)
   add_player(tab, "Hal")
   tab.set_storage_full(is_still_full)
@@ -107,7 +100,7 @@ test "discarding keeps the changes that couldn't be saved meanwhile" {
 }
 
 test "a save that an earlier version set aside is offered too" {
-  tab = open_on(json.encode(Matchday(small_club())))
+  tab = open_club(small_club())
   tab.store(:local, "matchday.unread", cut_save(), is_heard: false)
   tab.reload()
   expect offered(tab) == [cut_save()] and tab.count(css(".tick")) == 7
@@ -117,7 +110,7 @@ test "a save that an earlier version set aside is offered too" {
 test "a save that's too large to set aside isn't saved over" {
   set_time_limit(120s)
   large = "x".repeat(3_000_000)
-  tab = open_on(large)
+  tab = open_saved(large)
   tab.resize(360, 740)
   expect not tab.overflows_horizontally(css("html"))
   add_player(tab, "Hal")
@@ -127,7 +120,7 @@ test "a save that's too large to set aside isn't saved over" {
 }
 
 test "a tab whose last save failed still notices damage, and doesn't save over it" {
-  tab = open_on(json.encode(Matchday(small_club())))
+  tab = open_club(small_club())
   tab.set_storage_full(true)
   tab.click("Ann")
   tab.set_storage_full(false)
