@@ -98,7 +98,7 @@ fn scattered(base: Split, shares_spares: Bool, edit rng: Rng) -> Split {
 
   // `base` honors these locks, so mending has no cause to release one.
   prove forcing.is_alternative(base.seats, draft, base.team_count)
-  Split.from_draft(draft, base.team_count, _ => 0)
+  Split.from_draft(draft, base.team_count)
 }
 
 // No swap changes how many keepers a team has, so any team with room has to have its chance here,

@@ -53,7 +53,7 @@ fn with_newcomers_as_asked(teams: Split, before: Split, judge: Judge) -> Split {
 
   held =
     teams.seats.map(seat => Seat { ..seat, is_locked: before.find(seat.player.id) is not none })
-  base = Split.from_draft(held, teams.team_count, _ => 0)
+  base = Split.from_draft(held, teams.team_count)
   var search = Search(base, granting.granted(base, judge.requests))
   found = search.near(base) else panic("what's granted can be kept")
 
@@ -63,7 +63,7 @@ fn with_newcomers_as_asked(teams: Split, before: Split, judge: Judge) -> Split {
   }
 
   prove is_alternative(teams.seats, draft, teams.team_count)
-  Split.from_draft(draft, teams.team_count, _ => 0)
+  Split.from_draft(draft, teams.team_count)
 }
 
 // Any latecomers whom this team can't take are shared among the others.
@@ -146,10 +146,10 @@ fn shared_out(draft: [Seat], before: Split) -> List<Seat> {
 fn settled(draft: [Seat], before: Split, judge: Judge) -> Split {
   require seating.is_everyone_placed(draft, before.team_count)
 
-  plain = Split.from_draft(draft, before.team_count, seats => judge.cost_without_requests(seats))
+  plain = Split.from_draft_by(draft, before.team_count, seats => judge.cost_without_requests(seats))
   if not judge.requests.any(request => request.applies(draft)) { return plain }
 
-  asked = Split.from_draft(draft, before.team_count, seats => upheaval(seats, before, judge))
+  asked = Split.from_draft_by(draft, before.team_count, seats => upheaval(seats, before, judge))
   if upheaval(asked.seats, before, judge) < upheaval(plain.seats, before, judge) {
     asked
   } else {

@@ -24,7 +24,7 @@ pub fn sketch(text: Str) -> List<Seat> {
 }
 
 pub fn split_of(seats: [Seat], team_count: TeamCount = 2) -> Split {
-  Split.from_draft(seats, team_count, _ => 0)
+  Split.from_draft(seats, team_count)
 }
 
 pub fn rated(

@@ -134,7 +134,7 @@ pub fn Search.near(edit self, hint: Split) -> Split? {
     panic("the solver keeps the rules and the requests")
   }
 
-  Split.from_draft(draft, @base.team_count, _ => 0)
+  Split.from_draft(draft, @base.team_count)
 }
 
 // Any order gives the right answer, but this one runs into trouble soonest.

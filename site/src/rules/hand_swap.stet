@@ -38,7 +38,7 @@ pub fn swapped(teams: Split, one: Int, other: Int) -> Split {
 
   var draft = copy teams.seats
   (draft[first].team, draft[second].team) = (second_seat.team, first_seat.team)
-  Split.from_draft(draft, teams.team_count, _ => 0)
+  Split.from_draft(draft, teams.team_count)
 }
 
 // Whether a team would give up its only keeper to one that needs none, and get none back.

@@ -288,7 +288,7 @@ fn first_split(club: Club, earlier: [Seat]) -> Split {
     })
   }
 
-  teams = Split.from_draft(draft, club.team_count, _ => 0)
+  teams = Split.from_draft(draft, club.team_count)
   proof locks.mending_keeps_locks(teams.seats, draft, earlier, club.team_count)
   teams
 }

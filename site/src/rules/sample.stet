@@ -65,9 +65,6 @@ pub fn club_on(today: time.Date) -> Club {
 fn random_teams(edit rng: Rng) -> Split {
   turnout = rng.between(20, 23)
   present = rng.sample(players(), turnout)
-  Split.from_draft(
-    List.filled_by(present.size, at => Seat { player: present[at], team: at % 2 }),
-    2,
-    _ => 0,
-  )
+  draft = List.filled_by(present.size, at => Seat { player: present[at], team: at % 2 })
+  Split.from_draft(draft, 2)
 }

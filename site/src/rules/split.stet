@@ -10,8 +10,16 @@ pub type Split { pub readonly seats: List<Seat>, pub readonly team_count: TeamCo
 
 pub Split is Json
 
-// The draft, with people moved only if it breaks a rule.
-pub fn Split.from_draft<C: Ordered + Owned>(
+// The draft, with people moved only if it breaks a rule. It's for a draft that keeps the rules
+// already, or where it doesn't matter who moves, so every choice costs the same.
+pub fn Split.from_draft(draft: [Seat], team_count: TeamCount) -> Split {
+  require seating.is_everyone_placed(draft, team_count)
+
+  Split.from_draft_by(draft, team_count, _ => 0)
+}
+
+// The same, but where there's a choice of whom to move, it takes the one whose `cost` is lowest.
+pub fn Split.from_draft_by<C: Ordered + Owned>(
   draft: [Seat],
   team_count: TeamCount,
   cost: pure fn([Seat]) -> C,
