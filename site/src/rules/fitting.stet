@@ -1,18 +1,18 @@
 // Changes teams that have already been dealt, and disturbs them as little as it can.
 import ./forcing { has_same_locks, is_alternative }
-import ./granting { Search }
 import ./judge { Judge }
+import ./late_group
 import ./locks { can_keep_locks, has_distinct_ids, is_unlocking, keeps_locks }
 import ./player { Player }
-import ./seating { Seat, Team, is_full, keeper_count, team_size }
+import ./seating { Seat, Team }
 import ./split { Split }
 import ./staying {
   can_all_stay, has_one_latecomer_at_most, has_latecomers_on, has_room_on, is_undisturbed,
   moves_nobody,
 }
 
-// Brings the teams up to date with who's here now. A latecomer goes wherever fewest others have to
-// move, then wherever suits the requests, and after that wherever the judge likes best.
+// Brings the teams up to date with who's here now. A latecomer is tried on each team, and joins the
+// one where that's the least upheaval.
 pub fn refitted(teams: Split, present: [Player], judge: Judge) -> Split {
   proved require has_distinct_ids(teams.seats)
   claim result.players() == present and result.team_count == teams.team_count
@@ -24,57 +24,30 @@ pub fn refitted(teams: Split, present: [Player], judge: Judge) -> Split {
     moves_nobody(result.seats, teams.seats)
   }
 
-  prove if has_one_latecomer_at_most(present, teams) and can_all_stay(present, teams) {
-    any team in 0..teams.team_count { has_room_on(team, present, teams) }
-  } by {
-    staying.one_team_has_room(present, teams)
-  }
-
-  var best = with_newcomers_on(0, teams, present, judge)
-  for team in 1..teams.team_count {
-    invariant every tried in 0..team {
-      if has_room_on(tried, present, teams) { moves_nobody(best.seats, teams.seats) }
+  drafts = List.filled_by(teams.team_count, team => with_latecomers_on(team, teams, present))
+  latecomers = present.filter(player => teams.find(player.id) is none)
+  if latecomers.size <= 1 {
+    prove if has_one_latecomer_at_most(present, teams) and can_all_stay(present, teams) {
+      any team in 0..teams.team_count { has_room_on(team, present, teams) }
+    } by {
+      staying.one_team_has_room(present, teams)
     }
 
-    other = with_newcomers_on(team, teams, present, judge)
-    if upheaval(other.seats, teams, judge) < upheaval(best.seats, teams, judge) { best = other }
+    best_settled(drafts, teams, judge)
+  } else {
+    prove not has_one_latecomer_at_most(present, teams)
+    shared = drafts.map(draft => late_group.shared_out(draft, teams))
+    late_group.reseated_for_requests(best_settled(shared, teams, judge), teams, judge.requests)
   }
-
-  late = present.filter(player => teams.find(player.id) is none)
-  if late.size <= 1 { return best }
-  prove not has_one_latecomer_at_most(present, teams)
-  with_newcomers_as_asked(best, teams, judge)
 }
 
-// Several latecomers are seated in turn, with no eye to the requests. This seats them again if that
-// would keep more, and leaves everyone else where they are.
-fn with_newcomers_as_asked(teams: Split, before: Split, judge: Judge) -> Split {
-  claim result.team_count == teams.team_count and has_same_locks(result.seats, teams.seats)
-
-  held =
-    teams.seats.map(seat => Seat { ..seat, is_locked: before.find(seat.player.id) is not none })
-  base = Split.from_draft(held, teams.team_count)
-  var search = Search(base, granting.granted(base, judge.requests))
-  found = search.near(base) else panic("what's granted can be kept")
-
-  var draft = copy teams.seats
-  for at, seat in found.seats {
-    if not draft[at].is_locked { draft[at].team = seat.team }
-  }
-
-  prove is_alternative(teams.seats, draft, teams.team_count)
-  Split.from_draft(draft, teams.team_count)
-}
-
-// Any latecomers whom this team can't take are shared among the others.
-fn with_newcomers_on(team: Team, teams: Split, present: [Player], judge: Judge) -> Split {
-  proved require has_distinct_ids(teams.seats)
-  claim result.players() == present and result.team_count == teams.team_count
-  claim if can_keep_locks(present, teams.seats, teams.team_count) {
-    keeps_locks(result.seats, teams.seats, teams.team_count)
-  }
-
-  claim if has_room_on(team, present, teams) { moves_nobody(result.seats, teams.seats) }
+// A draft in which every latecomer is on this team, and everyone else is where they were.
+fn with_latecomers_on(team: Team, teams: Split, present: [Player]) -> List<Seat> {
+  proved require has_distinct_ids(teams.seats), team < teams.team_count
+  claim result.map(seat => seat.player) == present
+  claim seating.is_everyone_placed(result, teams.team_count) and moves_nobody(result, teams.seats)
+  claim keeps_locks(result, teams.seats, teams.team_count)
+  claim if has_room_on(team, present, teams) { seating.keeps_rules(result, teams.team_count) }
 
   draft = present.map(player => if teams.find(player.id) is some(at) {
     Seat { ..teams.seats[at], player }
@@ -82,7 +55,7 @@ fn with_newcomers_on(team: Team, teams: Split, present: [Player], judge: Judge) 
     Seat { player, team }
   })
 
-  // If there's a way for everyone to stay, it's this draft, which mending then leaves alone.
+  // If there's a way for everyone to stay, it's this draft.
   prove every other: List<Seat> {
     if is_undisturbed(other, present, teams) and has_latecomers_on(team, other, teams) {
       other == draft
@@ -91,62 +64,57 @@ fn with_newcomers_on(team: Team, teams: Split, present: [Player], judge: Judge) 
     staying.there_is_one_way_to_stay(other, draft, team, teams)
   }
 
-  shared = if seating.keeps_rules(draft, teams.team_count) {
-    draft
-  } else {
-    shared_out(draft, teams)
-  }
-
-  after = settled(shared, teams, judge)
-  proof locks.mending_keeps_locks(after.seats, shared, teams.seats, teams.team_count)
-  after
+  draft
 }
 
-// Leaves the first latecomer where the draft has them, and sends each of the others to a team that
-// has room. Keepers go first, to the teams that have fewest.
-fn shared_out(draft: [Seat], before: Split) -> List<Seat> {
-  require seating.is_everyone_placed(draft, before.team_count)
-  proved require every seat in draft {
-    not seat.is_locked or before.find(seat.player.id) is not none
+// Settles each of these drafts of the same players, and takes the one with the least upheaval.
+fn best_settled(drafts: [List<Seat>], before: Split, judge: Judge) -> Split {
+  spec present = drafts[0].map(seat => seat.player)
+  proved require has_distinct_ids(before.seats), not drafts.is_empty()
+  proved require every draft in drafts {
+    draft.map(seat => seat.player) == present
+      and seating.is_everyone_placed(draft, before.team_count)
+      and keeps_locks(draft, before.seats, before.team_count)
   }
 
-  claim seating.is_everyone_placed(result, before.team_count) and has_same_locks(result, draft)
+  claim result.players() == present and result.team_count == before.team_count
+  claim if can_keep_locks(present, before.seats, before.team_count) {
+    keeps_locks(result.seats, before.seats, before.team_count)
+  }
 
-  late = List
-    .filled_by(draft.size, at => at)
-    .filter(at => before.find(draft[at].player.id) is none)
-    .sorted_by(at => not draft[at].player.is_keeper())
-
-  var seats: List<Seat> = copy draft
-  var placed = draft.filter(seat => before.find(seat.player.id) is not none)
-  for turn, at in late {
-    if turn > 0 {
-      is_keeper = draft[at].player.is_keeper()
-      ranked = List
-        .filled_by(before.team_count, team => team)
-        .sorted_by(
-          team => (
-            is_full(team, placed, draft.size, before.team_count),
-            if is_keeper { keeper_count(placed, team) } else { 0 },
-            team_size(placed, team),
-          )
-        )
-
-      seats[at].team = ranked[0]
+  claim every draft in drafts {
+    if seating.keeps_rules(draft, before.team_count) and moves_nobody(draft, before.seats) {
+      moves_nobody(result.seats, before.seats)
     }
-
-    placed.push(seats[at])
   }
 
-  seats
+  choices = drafts.map(draft => {
+    after = settled(draft, before, judge)
+    proof locks.mending_keeps_locks(after.seats, draft, before.seats, before.team_count)
+    after
+  })
+
+  best =
+    choices.min_by(after => upheaval(after.seats, before, judge)) else panic("there are drafts")
+  prove every at, draft in drafts {
+    if seating.keeps_rules(draft, before.team_count) { choices[at].seats == draft }
+  }
+
+  prove every choice in choices {
+    if moves_nobody(choice.seats, before.seats) { moves_nobody(best.seats, before.seats) }
+  }
+
+  best
 }
 
-// Mends a draft that was made from `before`. The requests may choose who moves, but mending looks
-// only a move ahead, so their choice is dropped if it ends up moving more people.
+// Mends a draft that was made from `before`. Mending looks only a move ahead, so a move that suits
+// the requests can end up moving more people. It's therefore done both with them and without, and
+// their way is taken only if it's less of an upheaval.
 fn settled(draft: [Seat], before: Split, judge: Judge) -> Split {
   require seating.is_everyone_placed(draft, before.team_count)
 
-  plain = Split.from_draft_by(draft, before.team_count, seats => judge.cost_without_requests(seats))
+  plain =
+    Split.from_draft_by(draft, before.team_count, seats => judge.cost_with_every_streak(seats))
   if not judge.requests.any(request => request.applies(draft)) { return plain }
 
   asked = Split.from_draft_by(draft, before.team_count, seats => upheaval(seats, before, judge))
@@ -157,31 +125,35 @@ fn settled(draft: [Seat], before: Split, judge: Judge) -> Split {
   }
 }
 
-fn upheaval(after: [Seat], before: Split, judge: Judge) -> (Size, List<Bool>, Int) {
-  claim if has_distinct_ids(before.seats) { (result.0 == 0) == moves_nobody(after, before.seats) }
+// What decides who moves. Less is better, and each field only breaks ties in those above it.
+data Upheaval {
+  movers: Size,          // How many players change sides.
+  breaches: List<Bool>,  // Whether each request is broken, from the top.
+  cost: Int,             // How uneven and how stale the teams are.
+}
+
+Upheaval is Ordered
+
+fn upheaval(after: [Seat], before: Split, judge: Judge) -> Upheaval {
+  claim if has_distinct_ids(before.seats) {
+    (result.movers == 0) == moves_nobody(after, before.seats)
+  }
 
   movers = after.count(
     seat => before.find(seat.player.id) is some(at) and before.seats[at].team != seat.team
   )
-  (movers, judge.breaches(after), judge.cost(after))
+  Upheaval { movers, breaches: judge.breaches(after), cost: judge.cost(after) }
 }
 
 // Locks a player on a team, and moves someone else if that's needed. Returns none if there's no
 // room for them without undoing a lock.
 pub fn locked_on(teams: Split, at: Size, team: Team, judge: Judge) -> Split? {
   require at < teams.seats.size, team < teams.team_count
+  spec wanted = with_lock(teams.seats, at, team)
   claim if result is some(after) {
-    after.players() == teams.players()
-      and after.team_count == teams.team_count
-      and after.seats[at].team == team
-      and after.seats[at].is_locked
-      and every other, seat in teams.seats {
-        other == at or not seat.is_locked or after.seats[other] == seat
-      }
+    after.team_count == teams.team_count and has_same_locks(after.seats, wanted)
   }
 
-  spec wanted = with_lock(teams.seats, at, team)
-  claim if result is some(after) { has_same_locks(after.seats, wanted) }
   claim (result is not none)
     == any other: List<Seat> { is_alternative(other, wanted, teams.team_count) }
 

@@ -46,7 +46,8 @@ pub fn Judge.gap_percent(self, seats: [Seat]) -> Int { strength.gap_percent(@str
 // Lower is better.
 pub fn Judge.cost(self, seats: [Seat]) -> Int { @imbalance(seats) + staleness(seats, @pairs) }
 
-pub fn Judge.cost_without_requests(self, seats: [Seat]) -> Int {
+// What `cost` would be if there were no requests, and so none to excuse a pair's streak.
+pub fn Judge.cost_with_every_streak(self, seats: [Seat]) -> Int {
   @cost(seats) + staleness(seats, @requested_pairs)
 }
 
