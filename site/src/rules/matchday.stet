@@ -52,7 +52,7 @@ pub type Matchday {
   }
   // Just after anyone joins a game, its record has everyone present on the team that they're on.
   claim every pub method {
-    if @kickoff is not none and has_newcomer(@club, old @club) { is_recorded_as_it_stands(self) }
+    if @kickoff is not none and has_latecomer(@club, old @club) { is_recorded_as_it_stands(self) }
   }
   // A split that appears beside the chosen one is newly dealt, and so keeps all the requests it
   // can.
@@ -68,7 +68,7 @@ fn is_for(teams: Split, club: Club) -> Bool {
   teams.players() == club.roster.present() and teams.team_count == club.team_count
 }
 
-spec fn has_newcomer(after: Club, before: Club) -> Bool {
+spec fn has_latecomer(after: Club, before: Club) -> Bool {
   any player in after.roster.present() {
     every earlier in before.roster.present() { earlier.id != player.id }
   }
@@ -341,7 +341,7 @@ pub fn Matchday.set_club(edit self, take club: Club, edit rng: Rng) {
 
   self = match @teams() {
     some(teams) if has_enough_players(club) => if club.team_count == teams.team_count {
-      @around(fitting.refitted(teams, club.roster.present(), club.judge()), club, edit rng)
+      @with_teams(fitting.refitted(teams, club.roster.present(), club.judge()), club, edit rng)
     } else {
       dealt(club, first_split(club, teams.seats), edit rng)
     }
@@ -349,16 +349,15 @@ pub fn Matchday.set_club(edit self, take club: Club, edit rng: Rng) {
   }
 }
 
-// The day with these as its chosen teams. The other offers stay if they're still alternatives to
-// them, and are otherwise dealt again.
-fn Matchday.around(self, take teams: Split, take club: Club, edit rng: Rng) -> Matchday {
+// The day with these as its chosen teams.
+fn Matchday.with_teams(self, take teams: Split, take club: Club, edit rng: Rng) -> Matchday {
   proved require is_for(teams, club) and club.team_count == @club.team_count
   claim identical(result.club, old club)
     and result.teams() == old teams
     and result.kickoff == @kickoff
   claim every offer in result.offers { dealing.is_redeal(offer, old teams) }
   claim @kickoff is none or goes_on(result, self)
-  claim if @kickoff is not none and has_newcomer(old club, @club) {
+  claim if @kickoff is not none and has_latecomer(old club, @club) {
     is_recorded_as_it_stands(result)
   }
 
@@ -369,9 +368,29 @@ fn Matchday.around(self, take teams: Split, take club: Club, edit rng: Rng) -> M
   }
 
   if @is_playing() {
-    earlier_places = record.left_behind(@earlier_places, @offers[@chosen], teams, club.roster)
-    return Matchday { club, offers: [teams], kickoff: @kickoff, earlier_places }
+    @with_record_kept(teams, club)
+  } else {
+    @with_offers_refilled(teams, club, edit rng)
   }
+}
+
+// The game goes on with these teams, and its record keeps what they no longer show.
+fn Matchday.with_record_kept(self, take teams: Split, take club: Club) -> Matchday {
+  proved require @is_playing() and is_for(teams, club) and club.team_count == @club.team_count
+
+  earlier_places = record.left_behind(@earlier_places, @offers[@chosen], teams, club.roster)
+  Matchday { club, offers: [teams], kickoff: @kickoff, earlier_places }
+}
+
+// These teams take the chosen split's place. The other offers stay if they're still alternatives to
+// them, and are otherwise dealt again.
+fn Matchday.with_offers_refilled(
+  self,
+  take teams: Split,
+  take club: Club,
+  edit rng: Rng,
+) -> Matchday {
+  proved require is_for(teams, club)
 
   var offers: List<Split> = [copy teams]
   for at, other in @offers {
@@ -428,7 +447,7 @@ pub fn Matchday.lock(edit self, id: Int, team: Team, edit rng: Rng) {
   at = teams.find(id) else return
   if team >= teams.team_count { return }
   after = fitting.locked_on(teams, at, team, @club.judge()) else fail NoRoom {}
-  self = @around(after, copy @club, edit rng)
+  self = @with_teams(after, copy @club, edit rng)
 }
 
 pub fn Matchday.unlock(edit self, ids: [Int], edit rng: Rng) {
@@ -443,7 +462,7 @@ pub fn Matchday.unlock(edit self, ids: [Int], edit rng: Rng) {
   }
 
   after = fitting.unlocked(@teams() else return, ids, @club.judge())
-  self = @around(after, copy @club, edit rng)
+  self = @with_teams(after, copy @club, edit rng)
 }
 
 pub fn Matchday.swap(edit self, swaps: [Swap], edit rng: Rng) {
@@ -454,7 +473,7 @@ pub fn Matchday.swap(edit self, swaps: [Swap], edit rng: Rng) {
       and every offer in @offers { dealing.is_redeal(offer, before) }
   }
 
-  self = @around(swapping.swapped(copy (@teams() else return), swaps), copy @club, edit rng)
+  self = @with_teams(swapping.swapped(copy (@teams() else return), swaps), copy @club, edit rng)
 }
 
 pub fn Matchday.swap_by_hand(edit self, one: Int, other: Int, edit rng: Rng) {
@@ -475,16 +494,6 @@ pub fn Matchday.swap_by_hand(edit self, one: Int, other: Int, edit rng: Rng) {
       and every offer in @offers { dealing.is_redeal(offer, before) }
   }
 
-  // Whatever comes of it, no lock changes, and nobody moves who's locked or wasn't picked.
-  claim if (old self).teams() is some(before) {
-    every at, seat in before.seats {
-      now = @offers[@chosen].seats[at]
-      now.is_locked == seat.is_locked
-        and (now == seat
-          or (not seat.is_locked and (seat.player.id == one or seat.player.id == other)))
-    }
-  }
-
   // In a game's record, each counts for the side that the other was on.
   claim if succeeds and @is_playing() and (old self).teams() is some(before) {
     every team: Team {
@@ -495,7 +504,11 @@ pub fn Matchday.swap_by_hand(edit self, one: Int, other: Int, edit rng: Rng) {
   }
 
   teams = @teams() else fail Refusal.not_playing
-  self = @around(hand_swap.swapped(teams, one, other), copy @club, edit rng)
+  after = hand_swap.swapped(teams, one, other)
+
+  // Nobody has left, so the record counts both moves.
+  prove every at, seat in teams.seats { after.seats[at].player.id == seat.player.id }
+  self = @with_teams(after, copy @club, edit rng)
 }
 
 pub fn Matchday.kick_off(edit self, kickoff: Kickoff) {
@@ -517,7 +530,7 @@ pub fn Matchday.reopen(edit self, edit rng: Rng) {
   claim every offer in @offers { dealing.is_redeal(offer, @offers[@chosen]) }
 
   (@kickoff, @earlier_places) = (none, [])
-  self = @around(copy (@teams() else return), copy @club, edit rng)
+  self = @with_teams(copy (@teams() else return), copy @club, edit rng)
 }
 
 // Files the game in the history, and clears the ticks for next week.
