@@ -134,14 +134,14 @@ fn improve(edit teams: Split, granted: [Request], earlier: [Split], judge: Judge
   var trial = copy teams, lowest = judge.cost(teams.seats)
   for _ in 0..swaps_per_player * teams.seats.size {
     (first, second) = (rng.below(teams.seats.size), rng.below(teams.seats.size))
-    if not trial.can_swap(first, second) { continue }
+    if not trial.can_swap_alike(first, second) { continue }
     swaps = with_followers(first, second, trial, ties, edit rng) else continue
-    for (one, other) in swaps { trial.swap(one, other) }
+    for (one, other) in swaps { trial.swap_alike(one, other) }
     cost = judge.cost(trial.seats)
     if cost < lowest and keeps_all(trial.seats, granted) and is_new(trial, earlier) {
       (teams, lowest) = (copy trial, cost)
     } else {
-      for (one, other) in swaps { trial.swap(one, other) }
+      for (one, other) in swaps { trial.swap_alike(one, other) }
     }
   }
 }
@@ -167,7 +167,9 @@ fn with_followers(
     choices = List
       .filled_by(teams.seats.size, at => Size(at))
       .filter(
-        at => teams.can_swap(one, at) and sides.has(teams.seats[at].team) and not movers.has(at)
+        at => teams.can_swap_alike(one, at)
+          and sides.has(teams.seats[at].team)
+          and not movers.has(at)
       )
 
     if choices.is_empty() { return none }

@@ -11,10 +11,11 @@ pub type Refusal =
   | locked(name: Text)
   | only_keeper(name: Text, from: Team, to: Team)
 
-pub fn swapped(teams: Split, one: Int, other: Int) -> Split {
+// Fails with the reason, if the two can't swap.
+pub fn with_picked_swap(teams: Split, one: Int, other: Int) -> Split {
   claim succeeds == is_possible(teams, one, other)
   claim if succeeds {
-    is_made(result, teams, one, other) and dealing.is_redeal(result, teams)
+    have_changed_places(result, teams, one, other) and dealing.is_redeal(result, teams)
   }
 
   claim if fails refusal { is_true(refusal, teams, one, other) }
@@ -26,7 +27,7 @@ pub fn swapped(teams: Split, one: Int, other: Int) -> Split {
   if first_seat.is_locked { fail Refusal.locked(first_seat.player.name) }
   if second_seat.is_locked { fail Refusal.locked(second_seat.player.name) }
 
-  // The brief has keepers spread out unless locks force it, and a swap locks nobody.
+  // SPEC.md has keepers spread out unless locks force it, and a swap locks nobody.
   proof only_a_wasted_keeper_breaks_the_rules(teams, first, second)
   if wastes_a_keeper(teams, first_seat, second_seat) {
     fail Refusal.only_keeper(first_seat.player.name, first_seat.team, second_seat.team)
@@ -60,7 +61,7 @@ pub spec fn is_possible(teams: Split, one: Int, other: Int) -> Bool {
 }
 
 // Whether the two have changed places, and that's all.
-pub spec fn is_made(after: Split, before: Split, one: Int, other: Int) -> Bool {
+pub spec fn have_changed_places(after: Split, before: Split, one: Int, other: Int) -> Bool {
   first = before.find(one) else return false
   second = before.find(other) else return false
   after.seats == exchanged(before.seats, first, second)

@@ -3,7 +3,7 @@ import ./fixtures { random_split, sketch, split_of }
 
 fn sides_after(text: Str, one: Int, other: Int) -> List<Int> {
   teams = split_of(sketch(text), team_count: text.split(' ').list().size)
-  swapped(teams, one, other).seats.map(seat => seat.team)
+  with_picked_swap(teams, one, other).seats.map(seat => seat.team)
 }
 
 test "two opponents change places, and nobody else moves" {
@@ -39,7 +39,7 @@ test "any two unlocked opponents swap, just if the teams would still keep the ru
         and not other.is_locked
         and seating.keeps_rules(wanted, teams.team_count)
 
-      after = swapped(teams, one.player.id, other.player.id) catch _ {
+      after = with_picked_swap(teams, one.player.id, other.player.id) catch _ {
         expect not is_allowed
         continue
       }

@@ -141,8 +141,8 @@ pub fn Matchday.broken_requests(self) -> List<Request> {
   @club.roster.requests.filter(request => request.is_broken(teams.seats))
 }
 
-// The ticket's meaning of a broken request. The code goes by request.stet, so this looks for
-// itself.
+// A request is broken if both players are here, and are apart though they should be together, or
+// the reverse. This doesn't use Request.is_broken, so that a slip there can't hide here.
 spec fn goes_against(request: Request, teams: Split) -> Bool {
   one = teams.team_of(request.first) else return false
   other = teams.team_of(request.second) else return false

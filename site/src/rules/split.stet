@@ -55,8 +55,9 @@ pub fn Split.locks(self) -> List<(Int, Team)> {
   @seats.filter(seat => seat.is_locked).map(seat => (seat.player.id, seat.team))
 }
 
-// A keeper swaps only with a keeper, so that no swap can change how many a team has.
-pub fn Split.can_swap(self, first: Size, second: Size) -> Bool {
+// Whether the two are unlocked opponents, and alike in that both or neither are keepers. Deals and
+// suggestions make only such swaps, which can't break a rule. hand_swap.stet allows more.
+pub fn Split.can_swap_alike(self, first: Size, second: Size) -> Bool {
   first < @seats.size
     and second < @seats.size
     and not @seats[first].is_locked
@@ -65,8 +66,8 @@ pub fn Split.can_swap(self, first: Size, second: Size) -> Bool {
     and @seats[first].player.is_keeper() == @seats[second].player.is_keeper()
 }
 
-pub fn Split.swap(edit self, first: Size, second: Size) {
-  require @can_swap(first, second)
+pub fn Split.swap_alike(edit self, first: Size, second: Size) {
+  require @can_swap_alike(first, second)
   spec before = old @seats
   claim @team_count == old @team_count and has_same_locks(@seats, before)
   claim @seats

@@ -2,8 +2,10 @@ import ./fixtures { sketch, split_of }
 
 test "a swap is between free players of a kind, on different teams" {
   teams = split_of(sketch("koO koo"))
-  expect teams.can_swap(0, 3) and teams.can_swap(1, 4)
-  expect not teams.can_swap(0, 4) and not teams.can_swap(2, 4) and not teams.can_swap(4, 5)
+  expect teams.can_swap_alike(0, 3) and teams.can_swap_alike(1, 4)
+  expect not teams.can_swap_alike(0, 4)
+    and not teams.can_swap_alike(2, 4)
+    and not teams.can_swap_alike(4, 5)
 }
 
 test "saved teams that break a rule aren't loaded" {

@@ -43,7 +43,8 @@ fn best_few(sorted: [Plan]) -> [Plan] { sorted[..min(sorted.size, first_swaps_fo
 // Whether every request that's broken after the swaps was broken before them.
 pub spec fn breaks_nothing_kept(swaps: [Swap], teams: Split, requests: [Request]) -> Bool {
   every request in requests {
-    request.is_broken(teams.seats) or not request.is_broken(swapped(teams, swaps).seats)
+    request.is_broken(teams.seats)
+      or not request.is_broken(with_suggested_swaps(teams, swaps).seats)
   }
 }
 
@@ -51,7 +52,7 @@ fn Plan.is_harmless(self, teams: Split, judge: Judge) -> Bool {
   claim result == breaks_nothing_kept(@swaps, teams, judge.requests)
 
   if judge.requests.is_empty() { return true }
-  after = swapped(teams, @swaps)
+  after = with_suggested_swaps(teams, @swaps)
   judge.requests.all(
     request => not request.is_broken(after.seats) or request.is_broken(teams.seats)
   )
@@ -63,7 +64,7 @@ pub data Remedy { plan: Plan, mended: List<Request> }
 // The swap that mends the highest request that one can, breaks none, and leaves the smallest gap.
 pub fn remedy(teams: Split, judge: Judge) -> Remedy? {
   claim if result is some(found) {
-    after = swapped(teams, found.plan.swaps)
+    after = with_suggested_swaps(teams, found.plan.swaps)
     breaks_nothing_kept(found.plan.swaps, teams, judge.requests)
       and not found.mended.is_empty()
       and every request in found.mended {
@@ -84,20 +85,20 @@ pub fn remedy(teams: Split, judge: Judge) -> Remedy? {
 }
 
 fn Plan.keeps(self, request: Request, teams: Split) -> Bool {
-  not request.is_broken(swapped(teams, @swaps).seats)
+  not request.is_broken(with_suggested_swaps(teams, @swaps).seats)
 }
 
 // A swap that's no longer possible is skipped, since the teams may have changed in another tab.
-pub fn swapped(take teams: Split, swaps: [Swap]) -> Split {
+pub fn with_suggested_swaps(take teams: Split, swaps: [Swap]) -> Split {
   claim dealing.is_redeal(result, old teams)
   claim moves_only(swaps, result, old teams)
-  claim if swaps.size == 1 { is_made(swaps[0], result, old teams) }
+  claim if swaps.size == 1 { is_made_if_free_and_alike(swaps[0], result, old teams) }
 
   for (one, other) in swaps {
     if teams.find(one) is some(first)
         and teams.find(other) is some(second)
-        and teams.can_swap(first, second) {
-      teams.swap(first, second)
+        and teams.can_swap_alike(first, second) {
+      teams.swap_alike(first, second)
     }
   }
 
@@ -112,8 +113,8 @@ pub spec fn moves_only(swaps: [Swap], after: Split, before: Split) -> Bool {
   }
 }
 
-// Whether the two have changed sides, if they were free to.
-pub spec fn is_made(swap: Swap, after: Split, before: Split) -> Bool {
+// Whether the two have changed sides, if they were unlocked, and both or neither are keepers.
+pub spec fn is_made_if_free_and_alike(swap: Swap, after: Split, before: Split) -> Bool {
   first = before.find(swap.0) else return true
   second = before.find(swap.1) else return true
   (one, other) = (before.seats[first], before.seats[second])
@@ -129,14 +130,17 @@ fn Plan.gains_on(self, other: Plan) -> Bool {
 
 // Every way to add to a plan a swap of two players that it doesn't yet move.
 fn extended(plan: Plan, start: Split, judge: Judge) -> List<Plan> {
-  var teams = swapped(start, plan.swaps), found = List<Plan>()
+  var teams = with_suggested_swaps(start, plan.swaps), found = List<Plan>()
   for first in 0..teams.seats.size {
     for second in first + 1..teams.seats.size {
       swap = (teams.seats[first].player.id, teams.seats[second].player.id)
-      if not teams.can_swap(first, second) or plan.moves(swap.0) or plan.moves(swap.1) { continue }
-      teams.swap(first, second)
+      if not teams.can_swap_alike(first, second) or plan.moves(swap.0) or plan.moves(swap.1) {
+        continue
+      }
+
+      teams.swap_alike(first, second)
       found.push(plan_for(plan.swaps + [swap], teams, judge))
-      teams.swap(first, second)
+      teams.swap_alike(first, second)
     }
   }
 

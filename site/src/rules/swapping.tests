@@ -38,7 +38,8 @@ test "two partners are asked to change sides together, and never one alone" {
     == [([(0, 4), (1, 5)], 0)]
 }
 
-// It goes by the ticket's words, and not by Split.swap.
+// A plain model of a swap that the page may suggest. It doesn't use Split.swap_alike, so that a
+// slip there can't hide here.
 fn after_swap(seats: [Seat], swap: Swap) -> List<Seat>? {
   (one, other) = (seats[swap.0], seats[swap.1])
   if one.is_locked or other.is_locked or one.player.is_keeper() != other.player.is_keeper() {
@@ -65,7 +66,12 @@ test "no suggestion breaks a request, and the one that mends is the best of ever
     judge = Judge(teams.players(), team_count, :plays, [], requests: requests)
     before = marks(teams.seats, requests)
     for plan in plans(teams, judge) {
-      expect turned(before, marks(swapped(teams, plan.swaps).seats, requests), 'k', 'x') == []
+      expect turned(
+        before,
+        marks(with_suggested_swaps(teams, plan.swaps).seats, requests),
+        'k',
+        'x',
+      ) == []
       times_planned += 1
     }
 

@@ -1,8 +1,8 @@
 // The list that the organizer ticks. Players crowd round it, so it shows no ratings.
 import icons { Icon }
-import locale
 import ../rules/player { Player }
 import ../state
+import ./name_order { by_name }
 import ./player_form { NewPlayerDialog }
 
 pub view Attendance() {
@@ -51,9 +51,4 @@ view Tick(player: Player) {
     <span class="name">{player.name}</span>
     if player.is_keeper() { <span class="keeper">{player.position.short}</span> }
   </label>
-}
-
-pub fn by_name(take players: List<Player>) -> List<Player> {
-  locale.sort_by(edit players, player => player.name)
-  players
 }

@@ -5,7 +5,7 @@ import widgets/dialog
 import ../rules/request { Kind, Request, max_requests }
 import ../rules/roster { RequestProblem }
 import ../state
-import ./attendance
+import ./name_order { by_name }
 
 pub view RequestList() {
   var is_adding = false
@@ -115,7 +115,7 @@ view PlayerPicker(label: Str, edit id: Int?) {
     {label}
     <select aria-label={label} value={edit @id}>
       <option value="">"Choose a player"</option>
-      for player in attendance.by_name(state.club.roster.players) {
+      for player in by_name(state.club.roster.players) {
         <option value="{player.id}">{player.name}</option>
       }
     </select>

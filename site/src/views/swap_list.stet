@@ -6,7 +6,7 @@ import ../jersey { Jersey }
 import ../rules/hand_swap { Refusal }
 import ../rules/seating { Seat }
 import ../state
-import ./attendance
+import ./name_order { by_name }
 
 pub view SwapDialog(seat: Seat, on.close) {
   fn pick(other: Int) {
@@ -32,7 +32,7 @@ pub view SwapDialog(seat: Seat, on.close) {
       <section class="shirt-{shirt.name}" aria-label={shirt.label}>
         <h3><Jersey/>{shirt.label}</h3>
         <div class="opponents">
-          for player in attendance.by_name(members.map(member => member.player)) {
+          for player in by_name(members.map(member => member.player)) {
             is_locked = members.any(member => member.player.id == player.id and member.is_locked)
             <button
               aria-label="Swap with {player.name}"

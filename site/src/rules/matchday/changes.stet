@@ -227,11 +227,16 @@ pub fn Matchday.swap(edit self, swaps: [Swap], edit rng: Rng) {
   claim is_rearranged(self, old self)
   claim if (old self).teams() is some(before) {
     swapping.moves_only(swaps, @offers[@chosen], before)
-      and (swaps.size != 1 or swapping.is_made(swaps[0], @offers[@chosen], before))
+      and (swaps.size != 1
+        or swapping.is_made_if_free_and_alike(swaps[0], @offers[@chosen], before))
       and every offer in @offers { dealing.is_redeal(offer, before) }
   }
 
-  self = @with_teams(swapping.swapped(copy (@teams() else return), swaps), copy @club, edit rng)
+  self = @with_teams(
+    swapping.with_suggested_swaps(copy (@teams() else return), swaps),
+    copy @club,
+    edit rng,
+  )
 }
 
 pub fn Matchday.swap_by_hand(edit self, one: Int, other: Int, edit rng: Rng) {
@@ -248,7 +253,7 @@ pub fn Matchday.swap_by_hand(edit self, one: Int, other: Int, edit rng: Rng) {
   }
 
   claim if succeeds and (old self).teams() is some(before) {
-    hand_swap.is_made(@offers[@chosen], before, one, other)
+    hand_swap.have_changed_places(@offers[@chosen], before, one, other)
       and every offer in @offers { dealing.is_redeal(offer, before) }
   }
 
@@ -262,7 +267,7 @@ pub fn Matchday.swap_by_hand(edit self, one: Int, other: Int, edit rng: Rng) {
   }
 
   teams = @teams() else fail Refusal.not_playing
-  after = hand_swap.swapped(teams, one, other)
+  after = hand_swap.with_picked_swap(teams, one, other)
 
   // Nobody has left, so the record counts both moves.
   prove every at, seat in teams.seats { after.seats[at].player.id == seat.player.id }

@@ -11,7 +11,7 @@ pub proof fn everyone_plays_once(day: Matchday, offer: Size, at: Size) {
   claim every seat in day.offers[offer].seats { seat.team < day.club.team_count }
 }
 
-// The brief's rules for any two teams. The code goes by seating.stet, so this counts for itself.
+// SPEC.md's rules for any two teams. The code goes by seating.stet, so this counts for itself.
 pub proof fn sizes_and_keepers_are_even(day: Matchday, offer: Size, one: Team, other: Team) {
   require offer < day.offers.size, one < day.club.team_count, other < day.club.team_count
 
