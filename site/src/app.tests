@@ -7,6 +7,27 @@ import ./visits {
 
 with test_tabs
 
+test "README.md's example runs as shown" {
+  tab = open_tab("/")
+  for step in ["Add my own players", "Paste a list"] { tab.click(step) }
+  tab.type(
+    "One to a line",
+    """
+      Ann, GK, 2, 8, 5
+      Bo, GK, 2, 6, 5
+      Cy, def, 3, 8, 7
+      Di, def, 5, 6, 6
+      Ed, fwd, 9, 3, 7
+      Flo, fwd, 7, 3, 8
+      """,
+  )
+  for step in ["Add 6 players", "Match day", "Tick all", "Deal teams"] { tab.click(step) }
+  expect tab.count(css(".offer")) == 3 and tab.texts(css(".verdict"))[0] == "Dead even 0% gap"
+  for step in ["Play these teams", "Show everyone"] { tab.click(step) }
+  expect ["red", "blue"].map(shirt => tab.texts(css(".lineup.shirt-{shirt} li"))).sorted()
+    == [["Ann", "Di", "Flo"], ["Bo", "Cy", "Ed"]]
+}
+
 test "the sample club can be tried, and then cleared away" {
   tab = open_sample()
   expect tab.texts(css(".turnout")) == ["21 of 26 · 2 keepers"]
